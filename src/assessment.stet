@@ -1,0 +1,27 @@
+// Limits how fast an assessment grows.
+import ./units { Amount, Growth, Usd, whole_in_percent_units }
+
+// Returns this year's assessment: the market value, or last year's assessment plus the cap if
+// that's less. With no cap or no earlier assessment, it's the market value.
+pub fn assessed_value(market_value: Amount, last_assessment: Amount?, cap: Growth?) -> Amount {
+  // Nobody is assessed on more than their property is worth.
+  claim result <= market_value
+  claim if last_assessment is none or cap is none { result == market_value }
+  claim if last_assessment is some(last) and cap is some(growth) {
+    is_within_cap(result.units, last, growth)
+      and (result == market_value or not is_within_cap(result.units + 1, last, growth))
+  }
+
+  last = last_assessment else return market_value
+  growth = cap else return market_value
+  if market_value <= last { return market_value }
+
+  // An allowance that's too large to hold is more than any value could have risen.
+  allowance =
+    last.units.mul_div(growth.units, whole_in_percent_units, :floor) else return market_value
+  last + min(market_value - last, Usd.units(allowance))
+}
+
+pub spec fn is_within_cap(cents: Int, last: Amount, cap: Growth) -> Bool {
+  cents * 1_000_000 <= last.units * (1_000_000 + cap.units)
+}

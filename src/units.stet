@@ -1,0 +1,22 @@
+// The exact numbers that a bill is made of.
+
+// Dollars and cents. This can be negative, as a change in a bill can.
+pub type Usd = Decimal(2)
+
+// A value or a tax.
+pub type Amount = Usd where it >= 0
+
+// Dollars of tax for each $1,000 of taxable value.
+pub type Mills = Decimal(6)
+pub type Rate = Mills where it >= 0
+
+pub type Percent = Decimal(4)
+
+// How much something may grow in a year.
+pub type Growth = Percent where it >= 0
+
+// A part of a whole.
+pub type Share = Percent where 0 <= it <= 100
+
+// 100%, in a Percent's units.
+pub const whole_in_percent_units = 1_000_000
