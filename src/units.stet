@@ -20,3 +20,10 @@ pub type Share = Percent where 0 <= it <= 100
 
 // 100%, in a Percent's units.
 pub const whole_in_percent_units = 1_000_000
+
+// A total of taxes or of rates is too large for its type to hold.
+pub data TooLarge {}
+
+pub TooLarge is Shown {
+  fn text(self) -> LogLine { "the values or rates are too large to add up exactly" }
+}
