@@ -1,0 +1,128 @@
+// Builds one tax bill.
+import ./areas { District, Levy, TaxArea }
+import ./assessment { assessed_value }
+import ./ceiling { billed_rate, billed_units, requested_rate, requested_units }
+import ./exemptions { Exemption, taxable_cents, taxable_value }
+import ./units { Amount, Rate, TooLarge, Usd }
+
+pub data Property {
+  market_value: Amount,
+  last_assessment: Amount? = none,
+  exemptions: List<Exemption> = [],
+}
+
+// Districts and their lines are in the order that they were given in.
+pub data Bill {
+  assessed: Amount,
+  requested_rate: Rate,  // what the levies under the ceiling ask for together
+  districts: List<DistrictBill>,
+  total: Amount,
+}
+
+pub data DistrictBill {
+  name: Text,
+  taxable: Amount,  // after the exemptions that cover the whole district
+  lines: List<Line>,
+  total: Amount,
+}
+
+pub data Line {
+  levy: Levy,
+  taxable: Amount,  // after every exemption that covers this levy
+  billed_rate: Rate,
+  tax: Amount,
+}
+
+// What all the lines of a bill are worked out from.
+data Basis { assessed: Amount, exemptions: [Exemption], requested: Rate, ceiling: Rate? }
+
+// A rate of this many units would take the whole taxable value.
+const whole_in_rate_units = 1_000_000_000
+
+pub fn calculate(property: Property, area: TaxArea) -> Bill {
+  claim if succeeds { is_bill_for(result, property, area) }
+
+  // The districts' amounts add up to the bill, and each district's lines to its amount.
+  claim if succeeds {
+    result.total == result.districts.sum(district => district.total)
+  }
+
+  claim if succeeds {
+    every district in result.districts { district.total == district.lines.sum(line => line.tax) }
+  }
+
+  basis = Basis {
+    assessed: assessed_value(property.market_value, property.last_assessment, area.assessment_cap),
+    exemptions: property.exemptions,
+    requested: requested_rate(area.districts),
+    ceiling: area.rate_ceiling,
+  }
+
+  var districts = List<DistrictBill>(), total: Usd = 0
+  for district in area.districts {
+    billed = basis.bill_district(district)
+    total = total.checked_add(billed.total) else fail TooLarge {}
+    districts.push(billed)
+  }
+
+  Bill { assessed: basis.assessed, requested_rate: basis.requested, districts, total }
+}
+
+fn Basis.bill_district(self, district: District) -> DistrictBill {
+  claim if succeeds { is_district_bill_for(result, district, self) }
+
+  var lines = List<Line>(), total: Usd = 0
+  for levy in district.levies {
+    line = @bill_levy(district.name, levy)
+    total = total.checked_add(line.tax) else fail TooLarge {}
+    lines.push(line)
+  }
+
+  taxable = taxable_value(@assessed, @exemptions, district.name, none)
+  DistrictBill { name: district.name, taxable, lines, total }
+}
+
+// A tax is rounded down, so that the ceiling holds in dollars as well as in rates.
+fn Basis.bill_levy(self, district: Str, levy: Levy) -> Line {
+  claim if succeeds { is_line_for(result, district, levy, self) }
+
+  taxable = taxable_value(@assessed, @exemptions, district, levy.name)
+  rate = billed_rate(levy, @requested, @ceiling)
+  cents = taxable.units.mul_div(rate.units, whole_in_rate_units, :floor) else fail TooLarge {}
+  Line { levy, taxable, billed_rate: rate, tax: Usd.units(cents) }
+}
+
+pub spec fn is_bill_for(bill: Bill, property: Property, area: TaxArea) -> Bool {
+  basis = Basis {
+    assessed: bill.assessed,
+    exemptions: property.exemptions,
+    requested: bill.requested_rate,
+    ceiling: area.rate_ceiling,
+  }
+
+  bill.assessed
+      == assessed_value(property.market_value, property.last_assessment, area.assessment_cap)
+    and bill.requested_rate.units == requested_units(area.districts)
+    and bill.districts.size == area.districts.size
+    and every i, district in area.districts {
+      is_district_bill_for(bill.districts[i], district, basis)
+    }
+    and bill.total.units == bill.districts.sum(district => district.total.units)
+}
+
+spec fn is_district_bill_for(billed: DistrictBill, district: District, basis: Basis) -> Bool {
+  billed.name == district.name
+    and billed.taxable.units == taxable_cents(basis.assessed, basis.exemptions, district.name, none)
+    and billed.lines.size == district.levies.size
+    and every i, levy in district.levies {
+      is_line_for(billed.lines[i], district.name, levy, basis)
+    }
+    and billed.total.units == billed.lines.sum(line => line.tax.units)
+}
+
+spec fn is_line_for(line: Line, district: Str, levy: Levy, basis: Basis) -> Bool {
+  line.levy == levy
+    and line.taxable.units == taxable_cents(basis.assessed, basis.exemptions, district, levy.name)
+    and line.billed_rate.units == billed_units(levy, basis.requested.units, basis.ceiling)
+    and line.tax.units == line.taxable.units * line.billed_rate.units / 1_000_000_000
+}

@@ -1,0 +1,36 @@
+// A house and its districts, for other tests to share.
+import ./areas { District, Levy, TaxArea }
+import ./bills { Property }
+import ./exemptions { Exemption, Target }
+import ./units { Rate }
+
+pub fn limited(name: Str, rate: Rate) -> Levy { Levy { name, rate, is_under_ceiling: true } }
+pub fn outside(name: Str, rate: Rate) -> Levy { Levy { name, rate, is_under_ceiling: false } }
+
+// In `town`, this is assessed at $206,000.
+pub fn house() -> Property {
+  Property {
+    market_value: 300_000,
+    last_assessment: 200_000,
+    exemptions: [
+      Exemption {
+        name: "Homestead",
+        takes_off: :dollars(26_000),
+        covers: [Target { district: "County" }, Target { district: "Schools", levy: "Operating" }],
+      },
+    ],
+  }
+}
+
+// The levies under the ceiling ask for 9.5 of its 10 mills.
+pub fn town() -> TaxArea {
+  TaxArea {
+    assessment_cap: 3,
+    rate_ceiling: 10,
+    districts: [
+      District { name: "County", levies: [limited("General", 3)] },
+      District { name: "Fire", levies: [limited("General", 1.5)] },
+      District { name: "Schools", levies: [limited("Operating", 5), outside("Bond", 1.25)] },
+    ],
+  }
+}
