@@ -1,9 +1,13 @@
 // Builds one tax bill.
+part proofs/bills
+
 import ./areas { District, Levy, TaxArea }
 import ./assessment { assessed_value }
-import ./ceiling { billed_rate, billed_units, requested_rate, requested_units }
+import ./ceiling {
+  billed_rate, billed_units, granted_to, granted_units, rates_fit, requested_rate, requested_units,
+}
 import ./exemptions { Exemption, taxable_cents, taxable_value }
-import ./units { Amount, Rate, TooLarge, Usd }
+import ./units { Amount, Mills, Rate, TooLarge, Usd }
 
 pub data Property {
   market_value: Amount,
@@ -51,6 +55,21 @@ pub fn calculate(property: Property, area: TaxArea) -> Bill {
     every district in result.districts { district.total == district.lines.sum(line => line.tax) }
   }
 
+  // The levies under the ceiling never exceed it together, in rate or in dollars.
+  claim if succeeds and area.rate_ceiling is some(limit) { keeps_ceiling(result, limit) }
+
+  // Those outside it are left untouched.
+  claim if succeeds {
+    every district in result.districts {
+      every line in district.lines {
+        line.levy.is_under_ceiling or line.billed_rate == line.levy.rate
+      }
+    }
+  }
+
+  // A bill is refused only if its rates or its total can't be held.
+  claim fails == is_too_large(property, area)
+
   basis = Basis {
     assessed: assessed_value(property.market_value, property.last_assessment, area.assessment_cap),
     exemptions: property.exemptions,
@@ -59,17 +78,24 @@ pub fn calculate(property: Property, area: TaxArea) -> Bill {
   }
 
   var districts = List<DistrictBill>(), total: Usd = 0
-  for district in area.districts {
+  for at, district in area.districts {
+    invariant total.units == area.districts[..at].sum(each => district_cents(each, basis))
+
+    proof part_of_total(area.districts, at, basis)
     billed = basis.bill_district(district)
     total = total.checked_add(billed.total) else fail TooLarge {}
     districts.push(billed)
   }
 
-  Bill { assessed: basis.assessed, requested_rate: basis.requested, districts, total }
+  bill = Bill { assessed: basis.assessed, requested_rate: basis.requested, districts, total }
+  proof bill_keeps_ceiling(bill, property, area)
+  bill
 }
 
 fn Basis.bill_district(self, district: District) -> DistrictBill {
   claim if succeeds { is_district_bill_for(result, district, self) }
+  claim if succeeds { result.total.units == district_cents(district, self) }
+  claim fails == (district_cents(district, self) > Int.max_value())
 
   var lines = List<Line>(), total: Usd = 0
   for levy in district.levies {
@@ -85,6 +111,8 @@ fn Basis.bill_district(self, district: District) -> DistrictBill {
 // A tax is rounded down, so that the ceiling holds in dollars as well as in rates.
 fn Basis.bill_levy(self, district: Str, levy: Levy) -> Line {
   claim if succeeds { is_line_for(result, district, levy, self) }
+  claim if succeeds { result.tax.units == tax_cents(district, levy, self) }
+  claim fails == (tax_cents(district, levy, self) > Int.max_value())
 
   taxable = taxable_value(@assessed, @exemptions, district, levy.name)
   rate = billed_rate(levy, @requested, @ceiling)
@@ -93,13 +121,7 @@ fn Basis.bill_levy(self, district: Str, levy: Levy) -> Line {
 }
 
 pub spec fn is_bill_for(bill: Bill, property: Property, area: TaxArea) -> Bool {
-  basis = Basis {
-    assessed: bill.assessed,
-    exemptions: property.exemptions,
-    requested: bill.requested_rate,
-    ceiling: area.rate_ceiling,
-  }
-
+  basis = basis_of(bill, property, area)
   bill.assessed
       == assessed_value(property.market_value, property.last_assessment, area.assessment_cap)
     and bill.requested_rate.units == requested_units(area.districts)
@@ -125,4 +147,52 @@ spec fn is_line_for(line: Line, district: Str, levy: Levy, basis: Basis) -> Bool
     and line.taxable.units == taxable_cents(basis.assessed, basis.exemptions, district, levy.name)
     and line.billed_rate.units == billed_units(levy, basis.requested.units, basis.ceiling)
     and line.tax.units == line.taxable.units * line.billed_rate.units / 1_000_000_000
+}
+
+spec fn basis_of(bill: Bill, property: Property, area: TaxArea) -> Basis {
+  Basis {
+    assessed: bill.assessed,
+    exemptions: property.exemptions,
+    requested: bill.requested_rate,
+    ceiling: area.rate_ceiling,
+  }
+}
+
+spec fn tax_cents(district: Str, levy: Levy, basis: Basis) -> Int {
+  claim result >= 0
+
+  taxable = taxable_cents(basis.assessed, basis.exemptions, district, levy.name)
+  taxable * billed_units(levy, basis.requested.units, basis.ceiling) / 1_000_000_000
+}
+
+spec fn district_cents(district: District, basis: Basis) -> Int {
+  claim result >= 0
+
+  district.levies.sum(levy => tax_cents(district.name, levy, basis))
+}
+
+pub spec fn is_too_large(property: Property, area: TaxArea) -> Bool {
+  if requested_units(area.districts) > Int.max_value() { return true }
+  basis = Basis {
+    assessed: assessed_value(property.market_value, property.last_assessment, area.assessment_cap),
+    exemptions: property.exemptions,
+    requested: Mills.units(requested_units(area.districts)),
+    ceiling: area.rate_ceiling,
+  }
+
+  area.districts.sum(district => district_cents(district, basis)) > Int.max_value()
+}
+
+pub spec fn keeps_ceiling(bill: Bill, limit: Rate) -> Bool {
+  rates = bill.districts.sum(district => rates_under_ceiling(district.lines))
+  taxes = bill.districts.sum(district => taxes_under_ceiling(district.lines))
+  rates <= limit.units and taxes * 1_000_000_000 <= bill.assessed.units * limit.units
+}
+
+spec fn rates_under_ceiling(lines: [Line]) -> Int {
+  lines.sum(line => if line.levy.is_under_ceiling { line.billed_rate.units } else { 0 })
+}
+
+spec fn taxes_under_ceiling(lines: [Line]) -> Int {
+  lines.sum(line => if line.levy.is_under_ceiling { line.tax.units } else { 0 })
 }

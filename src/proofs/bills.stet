@@ -1,0 +1,51 @@
+// Carries the ceiling's rule from the levies over to a bill's lines, and from rates to dollars.
+part of bills
+
+proof fn bill_keeps_ceiling(bill: Bill, property: Property, area: TaxArea) {
+  require is_bill_for(bill, property, area)
+  claim if area.rate_ceiling is some(limit) { keeps_ceiling(bill, limit) }
+
+  if area.rate_ceiling is some(limit) {
+    districts_follow(bill.districts, area.districts, basis_of(bill, property, area), limit)
+    rates_fit(area.districts, limit)
+  }
+}
+
+proof fn districts_follow(bills: [DistrictBill], districts: [District], basis: Basis, limit: Rate) {
+  require basis.ceiling == limit, bills.size == districts.size
+  require every i, district in districts { is_district_bill_for(bills[i], district, basis) }
+  claim bills.sum(billed => rates_under_ceiling(billed.lines))
+    == granted_units(districts, basis.requested.units, limit)
+  claim bills.sum(billed => taxes_under_ceiling(billed.lines)) * 1_000_000_000
+    <= basis.assessed.units * granted_units(districts, basis.requested.units, limit)
+
+  if districts.size > 0 {
+    last = districts.size - 1
+    districts_follow(bills[..last], districts[..last], basis, limit)
+    lines_follow(bills[last].lines, districts[last].name, districts[last].levies, basis, limit)
+  }
+}
+
+proof fn lines_follow(lines: [Line], district: Str, levies: [Levy], basis: Basis, limit: Rate) {
+  require basis.ceiling == limit, lines.size == levies.size
+  require every i, levy in levies { is_line_for(lines[i], district, levy, basis) }
+  claim rates_under_ceiling(lines) == granted_to(levies, basis.requested.units, limit)
+  claim taxes_under_ceiling(lines) * 1_000_000_000
+    <= basis.assessed.units * rates_under_ceiling(lines)
+
+  if levies.size > 0 {
+    last = levies.size - 1
+    lines_follow(lines[..last], district, levies[..last], basis, limit)
+    prove lines[last].taxable <= basis.assessed
+    prove lines[last].tax.units * 1_000_000_000
+      <= basis.assessed.units * lines[last].billed_rate.units
+  }
+}
+
+// No district's amount is negative, so if a running total is too large, the whole is too.
+proof fn part_of_total(districts: [District], at: Int, basis: Basis) {
+  require 0 <= at < districts.size
+  claim districts[..at].sum(each => district_cents(each, basis))
+      + district_cents(districts[at], basis)
+    <= districts.sum(each => district_cents(each, basis))
+}
