@@ -38,7 +38,7 @@ pub data Line {
 }
 
 // What all the lines of a bill are worked out from.
-data Basis { assessed: Amount, exemptions: [Exemption], requested: Rate, ceiling: Rate? }
+internal data Basis { assessed: Amount, exemptions: [Exemption], requested: Rate, ceiling: Rate? }
 
 // A rate of this many units would take the whole taxable value.
 const whole_in_rate_units = 1_000_000_000
@@ -132,7 +132,11 @@ pub spec fn is_bill_for(bill: Bill, property: Property, area: TaxArea) -> Bool {
     and bill.total.units == bill.districts.sum(district => district.total.units)
 }
 
-spec fn is_district_bill_for(billed: DistrictBill, district: District, basis: Basis) -> Bool {
+internal spec fn is_district_bill_for(
+  billed: DistrictBill,
+  district: District,
+  basis: Basis,
+) -> Bool {
   billed.name == district.name
     and billed.taxable.units == taxable_cents(basis.assessed, basis.exemptions, district.name, none)
     and billed.lines.size == district.levies.size
@@ -142,14 +146,14 @@ spec fn is_district_bill_for(billed: DistrictBill, district: District, basis: Ba
     and billed.total.units == billed.lines.sum(line => line.tax.units)
 }
 
-spec fn is_line_for(line: Line, district: Str, levy: Levy, basis: Basis) -> Bool {
+internal spec fn is_line_for(line: Line, district: Str, levy: Levy, basis: Basis) -> Bool {
   line.levy == levy
     and line.taxable.units == taxable_cents(basis.assessed, basis.exemptions, district, levy.name)
     and line.billed_rate.units == billed_units(levy, basis.requested.units, basis.ceiling)
     and line.tax.units == line.taxable.units * line.billed_rate.units / 1_000_000_000
 }
 
-spec fn basis_of(bill: Bill, property: Property, area: TaxArea) -> Basis {
+internal spec fn basis_of(bill: Bill, property: Property, area: TaxArea) -> Basis {
   Basis {
     assessed: bill.assessed,
     exemptions: property.exemptions,

@@ -1,7 +1,13 @@
 // Shows what a proposed levy would add to a property's bill. `compare` is the library's main call.
+part proofs/proposals
+
 import ./areas { District, Levy, TaxArea }
-import ./bills { Bill, Property, is_bill_for }
-import ./units { Amount, Usd }
+import ./bills {
+  Basis, Bill, DistrictBill, Line, Property, basis_of, is_bill_for, is_district_bill_for,
+  is_line_for,
+}
+import ./ceiling { billed_units, requested_by, requested_units }
+import ./units { Amount, Rate, Usd }
 
 // A new levy for one of the area's districts.
 pub data Proposal { district: Text, levy: Levy }
@@ -41,11 +47,27 @@ pub fn compare(property: Property, area: TaxArea, proposal: Proposal) -> Compari
     result.cost.units == result.changes.sum(change => change.amount.units)
   }
 
+  // A proposal never raises another levy's tax, so it never costs more than its own.
+  claim if succeeds {
+    spares_others(result.without_proposal, result.with_proposal, proposal.levy)
+  }
+
+  claim if succeeds { result.cost <= result.proposed_tax }
+
   home = area.districts.find_where(district => district.name == proposal.district)
     else fail UnknownDistrict { name: proposal.district }
   before = bills.calculate(property, area)
   after = bills.calculate(property, with_levy(area, home, proposal.levy))
   proposed = after.districts[home].lines.last() else never
+  proof proposal_spares_others(
+    before,
+    after,
+    property,
+    area,
+    with_levy(area, home, proposal.levy),
+    home,
+    proposal.levy,
+  )
 
   Comparison {
     changes: changes_between(before, after),
@@ -100,4 +122,22 @@ spec fn are_changes(changes: [Change], before: Bill, after: Bill) -> Bool {
     change.district == before.districts[i].name
       and change.amount == after.districts[i].total - before.districts[i].total
   }
+}
+
+spec fn spares_others(before: Bill, after: Bill, proposed: Levy) -> Bool {
+  before.districts.size == after.districts.size and every i, district in before.districts {
+    spares_lines(district.lines, after.districts[i].lines, proposed)
+  }
+}
+
+// Each line is still there, with no more tax. It can change only if it shares the ceiling with the
+// proposed levy.
+spec fn spares_lines(before: [Line], after: [Line], proposed: Levy) -> Bool {
+  before.size <= after.size and every i, line in before { spares_line(line, after[i], proposed) }
+}
+
+spec fn spares_line(before: Line, after: Line, proposed: Levy) -> Bool {
+  after.levy == before.levy
+    and after.tax <= before.tax
+    and (after == before or (before.levy.is_under_ceiling and proposed.is_under_ceiling))
 }
