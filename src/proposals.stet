@@ -7,6 +7,7 @@ import ./bills {
   is_line_for,
 }
 import ./ceiling { billed_units, requested_by, requested_units }
+import ./names { NameError }
 import ./units { Amount, Rate, Usd }
 
 // A new levy for one of the area's districts.
@@ -22,8 +23,7 @@ pub data Comparison {
 
 pub data Change { district: Text, amount: Usd }
 
-pub data UnknownDistrict { name: Text }
-
+// An exemption may name the proposed levy. Fails with a NameError, or with TooLarge.
 pub fn compare(property: Property, area: TaxArea, proposal: Proposal) -> Comparison {
   claim if succeeds { is_bill_for(result.without_proposal, property, area) }
   claim if succeeds {
@@ -55,19 +55,14 @@ pub fn compare(property: Property, area: TaxArea, proposal: Proposal) -> Compari
   claim if succeeds { result.cost <= result.proposed_tax }
 
   home = area.districts.find_where(district => district.name == proposal.district)
-    else fail UnknownDistrict { name: proposal.district }
+    else fail NameError.unknown_proposal_district(proposal.district)
+  changed = with_levy(area, home, proposal.levy)
+  names.check(changed.districts, property.exemptions)
+
   before = bills.calculate(property, area)
-  after = bills.calculate(property, with_levy(area, home, proposal.levy))
+  after = bills.calculate(property, changed)
   proposed = after.districts[home].lines.last() else never
-  proof proposal_spares_others(
-    before,
-    after,
-    property,
-    area,
-    with_levy(area, home, proposal.levy),
-    home,
-    proposal.levy,
-  )
+  proof proposal_spares_others(before, after, property, area, changed, home, proposal.levy)
 
   Comparison {
     changes: changes_between(before, after),

@@ -46,5 +46,12 @@ test "a district's first levy can be proposed" {
 
 test "a proposal has to be for one of the districts" {
   proposal = Proposal { district: "School", levy: limited("Technology", 1) }
-  expect compare(house(), town(), proposal) fails UnknownDistrict { name: "School" }
+  expect compare(house(), town(), proposal) fails :unknown_proposal_district("School")
+}
+
+test "a proposal can't take the name of one of its district's levies" {
+  expect compare(house(), town(), for_schools(outside("Bond", 1))) fails :repeated_levy(
+    "Schools",
+    "Bond",
+  )
 }

@@ -1,0 +1,30 @@
+import ./exemptions { Target }
+import ./samples { house, limited, town }
+
+fn covering(take target: Target) -> Exemption {
+  Exemption { name: "Senior", takes_off: :percent(50), covers: [target] }
+}
+
+test "two districts may each have a levy of the same name" {
+  check(town().districts, house().exemptions)
+}
+
+test "nothing may be listed twice" {
+  expect check(town().districts + town().districts, []) fails :repeated_district("County")
+  expect check(town().districts, house().exemptions + house().exemptions) fails :repeated_exemption(
+    "Homestead"
+  )
+
+  var districts = town().districts
+  districts[1].levies.push(limited("General", 1))
+  expect check(districts, []) fails :repeated_levy("Fire", "General")
+}
+
+test "an exemption has to name a district, or one of that district's levies" {
+  expect check(town().districts, [
+    covering(Target { district: "county" }),
+  ]) fails :unknown_exempt_district("Senior", "county")
+  expect check(town().districts, [
+    covering(Target { district: "County", levy: "Bond" }),
+  ]) fails :unknown_exempt_levy("Senior", "County", "Bond")
+}
