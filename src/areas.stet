@@ -1,7 +1,8 @@
 // The districts that contain a property, and the limits that they tax it under.
+import json { Json }
 import ./units { Growth, Rate }
 
-pub data TaxArea {
+pub data TaxArea is Json {
   districts: List<District>,
   assessment_cap: Growth? = none,
   rate_ceiling: Rate? = none,

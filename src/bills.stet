@@ -1,6 +1,7 @@
 // Builds one tax bill.
 part proofs/bills
 
+import json { Json }
 import ./areas { District, Levy, TaxArea }
 import ./assessment { assessed_value }
 import ./ceiling {
@@ -9,14 +10,14 @@ import ./ceiling {
 import ./exemptions { Exemption, taxable_cents, taxable_value }
 import ./units { Amount, Mills, Rate, TooLarge, Usd }
 
-pub data Property {
+pub data Property is Json {
   market_value: Amount,
   last_assessment: Amount? = none,
   exemptions: List<Exemption> = [],
 }
 
 // Districts and their lines are in the order that they were given in.
-pub data Bill {
+pub data Bill is Json {
   assessed: Amount,
   requested_rate: Rate,  // what the levies under the ceiling ask for together
   districts: List<DistrictBill>,

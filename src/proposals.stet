@@ -1,6 +1,9 @@
 // Shows what a proposed levy would add to a property's bill. `compare` is the library's main call.
+must not panic
+
 part proofs/proposals
 
+import json { Json }
 import ./areas { District, Levy, TaxArea }
 import ./bills {
   Basis, Bill, DistrictBill, Line, Property, basis_of, is_bill_for, is_district_bill_for,
@@ -11,9 +14,9 @@ import ./names { NameError }
 import ./units { Amount, Rate, Usd }
 
 // A new levy for one of the area's districts.
-pub data Proposal { district: Text, levy: Levy }
+pub data Proposal is Json { district: Text, levy: Levy }
 
-pub data Comparison {
+pub data Comparison is Json {
   without_proposal: Bill,
   with_proposal: Bill,
   changes: List<Change>,  // one for each district, in the bills' order
