@@ -1,4 +1,4 @@
-// levy-bill [FILE]
+// levy-bill [--json] [FILE]
 //
 // Reads a property, its districts and a proposal as JSON, and prints what the proposal would cost.
 must only panic explicitly
@@ -9,22 +9,25 @@ import json { Json }
 import system
 import ./areas { TaxArea }
 import ./bills { Property }
-import ./proposals { Comparison, Proposal }
+import ./proposals { Proposal }
+import ./report
 
 // Shows what a proposed levy would add to a property's tax bill.
 data Options {
   file: cli.File?,  // the property, its area and the proposal, as JSON (default: standard input)
+  as_json: Bool,    // print JSON in place of the report
 }
 
-Options is cli.Cli { file as "FILE" }
+Options is cli.Cli { file as "FILE", as_json as "--json" }
 
 data Question is Json { property: Property, area: TaxArea, proposal: Proposal }
 
 // Unknown fields are refused, since a misspelled "rate_ceiling" would otherwise mean no ceiling.
-fn answer(input: [u8]) -> Text {
+fn answer(input: [u8], as_json: Bool) -> Text {
   question = json.decode_strict<Question>(input)
   comparison = proposals.compare(question.property, question.area, question.proposal)
-  json.pretty(json.encode(comparison)) + "\n"
+  if as_json { return json.pretty(json.encode(comparison)) + "\n" }
+  report.render(question.property, question.area, comparison)
 }
 
 fn read_input(file: cli.File?) -> List<u8> {
@@ -40,7 +43,7 @@ fn report_error(exit_code: u8, message: Str) -> u8 {
 fn main() -> u8 {
   options = cli.read<Options>("levy-bill") catch e { return cli.report(e) }
   input = read_input(options.file) catch e { return report_error(2, "{e}") }
-  output = answer(input) catch e { return report_error(1, "{e}") }
+  output = answer(input, options.as_json) catch e { return report_error(1, "{e}") }
   io.write_stdout(output) catch e { return report_error(3, "the output is incomplete: {e}") }
   0
 }

@@ -1,21 +1,29 @@
 // These tests run the real main on a simulated machine.
 import tasks
 import server/scenarios { CommandResult, run_command }
+import ./proposals { Comparison }
 import ./samples { house, limited, town }
 
 const example: Str = embed "../examples/maple-street.json"
+const example_report: Str = embed "../examples/maple-street.txt"
 
 fn with_tool(scene: fn()) {
   scenarios.run(main, autostart: false, files: [("house.json", example)], scene)
 }
 
+test "the example's report" with scenarios {
+  with_tool(() => {
+    expect run_command("house.json") == CommandResult { stdout: example_report }
+  })
+}
+
 test "the JSON output is the library's comparison" with scenarios {
   proposal = Proposal { district: "Schools", levy: limited("Technology", 3) }
   with_tool(() => {
-    from_file = run_command("house.json")
+    from_file = run_command("--json house.json")
     expect json.decode_strict<Comparison>(from_file.stdout)
       == proposals.compare(house(), town(), proposal)
-    expect run_command("", input: example) == CommandResult { stdout: from_file.stdout }
+    expect run_command("--json", input: example) == CommandResult { stdout: from_file.stdout }
   })
 }
 
@@ -52,6 +60,6 @@ test "damaged input doesn't crash or hang the program" (position: u16, new_byte:
   if new_byte is some(byte) { input[index] = byte } else { input.truncate(index) }
   _ = tasks.isolated(
     limits: tasks.Limits { cpu: :total(1s), memory: 1 << 28 },
-    () => (answer(input) catch _ { "" }).size,
+    () => (answer(input, false) catch _ { "" }).size,
   )
 }

@@ -20,7 +20,7 @@ expect_text() {
 
 example="$(dirname "$0")/../examples/maple-street.json"
 expect_exit 0 "$PROGRAM" "$example"
-expect_text out '"cost": 144.60'
+expect_text out 'would add $144.60'
 
 echo '{' > broken
 expect_exit 1 "$PROGRAM" broken

@@ -1,0 +1,41 @@
+import ./areas { Levy }
+import ./exemptions { Exemption, Target }
+import ./proposals { Proposal }
+import ./samples { house, limited, outside, town }
+
+fn report_for(property: Property, area: TaxArea, levy: Levy) -> Text {
+  render(property, area, proposals.compare(property, area, Proposal { district: "Schools", levy }))
+}
+
+test "a levy that reduces no other is reported by its cost alone" {
+  report = report_for(house(), town(), outside("New gym", 10))
+  expect report.ends_with(
+    "Total    +$2,060.00\n\nThe proposal would add $2,060.00 to this year's bill.\n"
+  )
+  expect not report.contains("reduced")
+}
+
+test "a lower bill is called one" {
+  covers: List<Target> = [Target { district: "Schools", levy: "Technology" }]
+  var property = house()
+  property.exemptions.push(Exemption { name: "Senior", takes_off: :percent(100), covers })
+  report = report_for(property, town(), limited("Technology", 3))
+  expect report.contains(
+    "The proposal would take $349.80 off this year's bill.\nIts own tax is $0.00,"
+  )
+}
+
+test "an unchanged bill is called one" {
+  expect report_for(house(), town(), limited("Technology", 0))
+    .ends_with("Total    $0.00\n\nThe proposal wouldn't change this year's bill.\n")
+}
+
+test "limits that the area doesn't have aren't mentioned" {
+  report = report_for(house(), TaxArea { districts: town().districts }, limited("Technology", 3))
+  expect report.contains("Assessed at $300,000.00\n")
+  expect not report.contains("ceiling")
+}
+
+test "a name can't break the table or control the terminal" {
+  expect report_for(house(), town(), outside("a\n\u{1b}b", 1)).contains("  a\u{fffd}\u{fffd}b ")
+}
