@@ -1,0 +1,23 @@
+#!/bin/sh
+# Runs far more districts and exemptions than any real property has through the built program.
+set -eu
+
+# Each of 10,000 districts asks for 1 mill of a 5,000-mill ceiling, and so is charged half a mill.
+# The 1,000 exemptions take all the value from the first 1,000 districts.
+awk 'BEGIN {
+  printf "{\"property\":{\"market_value\":1000000000,\"exemptions\":["
+  for (i = 0; i < 1000; i++)
+    printf "%s{\"name\":\"e%d\",\"takes_off\":{\"percent\":100},\"covers\":[{\"district\":\"d%d\"}]}", (i ? "," : ""), i, i
+  printf "]},\"area\":{\"rate_ceiling\":5000,\"districts\":["
+  for (i = 0; i < 10000; i++)
+    printf "%s{\"name\":\"d%d\",\"levies\":[{\"name\":\"General\",\"rate\":1,\"is_under_ceiling\":true}]}", (i ? "," : ""), i
+  printf "]},\"proposal\":{\"district\":\"d9999\",\"levy\":{\"name\":\"New\",\"rate\":10000,\"is_under_ceiling\":true}}}"
+}' > large.json
+
+# The proposal halves every other rate again, so 9,000 districts each lose $250,000, and it's
+# charged 2,500 mills itself.
+"$PROGRAM" large.json > report
+grep -qF 'would add $250,000,000.00' report
+"$PROGRAM" --json large.json > report.json
+grep -qF '"total": 4500000000.00' report.json
+grep -qF '"cost": 250000000.00' report.json
