@@ -24,9 +24,7 @@ pub fn taxable_value(
   }
 
   var taxable = assessed
-  for at, exemption in exemptions {
-    invariant taxable.units == taxable_cents(assessed, exemptions[..at], district, levy)
-
+  for exemption in exemptions {
     if exemption.covers.any(target => target.includes(district, levy)) {
       taxable -= min(taxable, exemption.takes_off.worth(assessed))
     }

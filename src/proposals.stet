@@ -9,9 +9,9 @@ import ./bills {
   Basis, Bill, DistrictBill, Line, Property, basis_of, is_bill_for, is_district_bill_for,
   is_line_for,
 }
-import ./ceiling { billed_units, requested_by, requested_units }
+import ./ceiling { billed_units, requested_units }
 import ./names { NameError }
-import ./units { Amount, Rate, Usd }
+import ./units { Amount, Usd }
 
 // A new levy for one of the area's districts.
 pub data Proposal is Json { district: Text, levy: Levy }

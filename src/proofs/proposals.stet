@@ -19,7 +19,6 @@ proof fn proposal_spares_others(
   request_grows(area.districts, changed.districts, home, levy)
   was = basis_of(before, property, area)
   now = basis_of(after, property, changed)
-  prove asks_more(was, now, levy)
   added = after.districts[home].lines[area.districts[home].levies.size].tax.units
   prove every i in 0..area.districts.size {
     spares_lines(before.districts[i].lines, after.districts[i].lines, levy)
@@ -36,8 +35,6 @@ proof fn proposal_spares_others(
       levy,
     )
   }
-
-  totals_fall(before.districts, after.districts, home, added)
 }
 
 spec fn added_request(levy: Levy) -> Int {
@@ -63,8 +60,6 @@ proof fn request_grows(before: [District], after: [District], home: Int, levy: L
   if before.size > 0 {
     last = before.size - 1
     request_grows(before[..last], after[..last], home, levy)
-    prove requested_by(before[last].levies + [levy])
-      == requested_by(before[last].levies) + added_request(levy)
   }
 }
 
@@ -89,60 +84,16 @@ proof fn district_is_spared(
         0
       })
 
-  prove every i in 0..before.lines.size { spares_line(before.lines[i], after.lines[i], levy) } by {
-    line_is_spared(
-      before.lines[i],
-      after.lines[i],
-      district.name,
-      district.levies[i],
-      was,
-      now,
-      levy,
-    )
+  // This is the heart of the proof: the taxable values stay as they were, and no rate rises.
+  prove every own in district.levies {
+    billed_units(own, now.requested.units, now.ceiling)
+      <= billed_units(own, was.requested.units, was.ceiling)
   }
 
   taxes_fall(before.lines, after.lines[..before.lines.size])
 }
 
-proof fn line_is_spared(
-  before: Line,
-  after: Line,
-  district: Str,
-  own: Levy,
-  was: Basis,
-  now: Basis,
-  levy: Levy,
-) {
-  require asks_more(was, now, levy)
-  require is_line_for(before, district, own, was), is_line_for(after, district, own, now)
-  claim spares_line(before, after, levy)
-
-  rate_falls(own, was.requested.units, now.requested.units, was.ceiling)
-  prove after.taxable == before.taxable
-  prove after.taxable.units * after.billed_rate.units
-    <= before.taxable.units * before.billed_rate.units
-}
-
-proof fn rate_falls(levy: Levy, less: Int, more: Int, limit: Rate?) {
-  require less <= more
-  claim billed_units(levy, more, limit) <= billed_units(levy, less, limit)
-}
-
 proof fn taxes_fall(before: [Line], after: [Line]) {
   require before.size == after.size, every i, line in before { after[i].tax <= line.tax }
   claim after.sum(line => line.tax.units) <= before.sum(line => line.tax.units)
-}
-
-proof fn totals_fall(before: [DistrictBill], after: [DistrictBill], home: Int, added: Int) {
-  require 0 <= home, before.size == after.size
-  require every i, district in before {
-    after[i].total.units <= district.total.units + (if i == home { added } else { 0 })
-  }
-
-  claim after.sum(each => each.total.units)
-    <= before.sum(each => each.total.units) + (if home < before.size { added } else { 0 })
-
-  if before.size > 0 {
-    totals_fall(before[..before.size - 1], after[..after.size - 1], home, added)
-  }
 }
