@@ -4,8 +4,8 @@ A library that shows what a proposed school levy would cost one house, and `levy
 
 ## Running it
 
-    stet build
-    tmp/main examples/maple-street.json
+    stet build src/levy-bill/main.stet -o tmp/levy-bill
+    tmp/levy-bill examples/maple-street.json
 
 That prints [both bills in full](examples/maple-street.txt), and ends:
 
@@ -44,12 +44,14 @@ Unknown fields, repeated names and names that match nothing are refused.
 Every step rounds in the owner's favor, to a cent or a millionth of a mill. So where the ceiling is already full, a proposal can move a bill by a few cents either way through rounding alone. [NOTES.md](NOTES.md) has the choices to check against your state's law.
 
 ## Using the library
-`proposals.compare` checks the names and returns both bills. `bills.calculate` builds a single bill, and leaves the names to `names.check`. From a file in src/:
+Add it to your project, where DIR is this folder and `civic` is any scope that you choose:
+
+    stet add DIR civic/levy_bill
+
+`compare` returns both bills, or fails with a `NameError` or `TooLarge`. [levy_bill.stet](levy_bill.stet) lists all that you can import.
 
 ```stet
-import ./areas { District, Levy, TaxArea }
-import ./bills { Property }
-import ./proposals { Proposal }
+import civic/levy_bill { District, Levy, Property, Proposal, TaxArea }
 
 fn main() {
   house = Property { market_value: 300_000, last_assessment: 200_000 }
@@ -58,7 +60,7 @@ fn main() {
   area = TaxArea { districts: [schools], assessment_cap: 3, rate_ceiling: 10 }
   gym = Levy { name: "New gym", rate: 1.5, is_under_ceiling: false }
 
-  comparison = proposals.compare(house, area, Proposal { district: "Schools", levy: gym })
+  comparison = levy_bill.compare(house, area, Proposal { district: "Schools", levy: gym })
   Console.print("{comparison.cost}")  // 309.00
 }
 ```

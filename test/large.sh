@@ -1,6 +1,6 @@
 #!/bin/sh
 # Runs far more districts and exemptions than any real property has through the built program.
-set -eu
+. test/common.sh
 
 # Each of 10,000 districts asks for 1 mill of a 5,000-mill ceiling, and so is charged half a mill.
 # The 1,000 exemptions take all the value from the first 1,000 districts.

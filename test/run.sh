@@ -1,6 +1,6 @@
 #!/bin/sh
-# Tests the output and exit codes of the built program, $PROGRAM. It runs in an empty folder.
-set -eu
+# Tests the output and exit codes of the built program, $PROGRAM.
+. test/common.sh
 
 # Runs a command, saves what it prints in the files out and err, and checks its exit code.
 expect_exit() {
@@ -18,7 +18,7 @@ expect_text() {
   grep -qF -- "$2" "$1" || { echo "expected '$2' in $1, but got: $(cat "$1")"; exit 1; }
 }
 
-example="$(dirname "$0")/../examples/maple-street.json"
+example="$project/examples/maple-street.json"
 expect_exit 0 "$PROGRAM" "$example"
 expect_text out 'would add $144.60'
 

@@ -1,9 +1,6 @@
 // Writes a comparison for a resident to read.
+import levy_bill { Bill, Comparison, Line, Mills, Property, TaxArea, Usd }
 import unicode
-import ./bills { Bill, Line, Property }
-import ./areas { TaxArea }
-import ./proposals { Comparison }
-import ./units { Mills, Usd }
 
 pub fn render(property: Property, area: TaxArea, comparison: Comparison) -> Text {
   [

@@ -1,11 +1,11 @@
 // These tests run the real main on a simulated machine.
+import levy_bill { Comparison }
 import tasks
 import server/scenarios { CommandResult, run_command }
-import ./proposals { Comparison }
-import ./samples { house, limited, town }
+import ../samples { house, limited, town }
 
-const example: Str = embed "../examples/maple-street.json"
-const example_report: Str = embed "../examples/maple-street.txt"
+const example: Str = embed "../../examples/maple-street.json"
+const example_report: Str = embed "../../examples/maple-street.txt"
 
 fn with_tool(scene: fn()) {
   scenarios.run(main, autostart: false, files: [("house.json", example)], scene)
@@ -22,7 +22,7 @@ test "the JSON output is the library's comparison" with scenarios {
   with_tool(() => {
     from_file = run_command("--json house.json")
     expect json.decode_strict<Comparison>(from_file.stdout)
-      == proposals.compare(house(), town(), proposal)
+      == levy_bill.compare(house(), town(), proposal)
     expect run_command("--json", input: example) == CommandResult { stdout: from_file.stdout }
   })
 }

@@ -1,10 +1,8 @@
-import ./areas { Levy }
-import ./exemptions { Exemption, Target }
-import ./proposals { Proposal }
-import ./samples { house, limited, outside, town }
+import levy_bill { Exemption, Levy, Proposal, Target }
+import ../samples { house, limited, outside, town }
 
 fn report_for(property: Property, area: TaxArea, levy: Levy) -> Text {
-  render(property, area, proposals.compare(property, area, Proposal { district: "Schools", levy }))
+  render(property, area, levy_bill.compare(property, area, Proposal { district: "Schools", levy }))
 }
 
 test "a levy that reduces no other is reported by its cost alone" {

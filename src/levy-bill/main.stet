@@ -6,10 +6,8 @@ must only panic explicitly
 import cli
 import io
 import json { Json }
+import levy_bill { Property, Proposal, TaxArea }
 import system
-import ./areas { TaxArea }
-import ./bills { Property }
-import ./proposals { Proposal }
 import ./report
 
 // Shows what a proposed levy would add to a property's tax bill.
@@ -25,7 +23,7 @@ data Question is Json { property: Property, area: TaxArea, proposal: Proposal }
 // Unknown fields are refused, since a misspelled "rate_ceiling" would otherwise mean no ceiling.
 fn answer(input: [u8], as_json: Bool) -> Text {
   question = json.decode_strict<Question>(input)
-  comparison = proposals.compare(question.property, question.area, question.proposal)
+  comparison = levy_bill.compare(question.property, question.area, question.proposal)
   if as_json { return json.pretty(json.encode(comparison)) + "\n" }
   report.render(question.property, question.area, comparison)
 }

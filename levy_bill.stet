@@ -1,0 +1,51 @@
+// Builds a property's tax bill across the districts that contain it, to show what a proposed levy
+// would add. This file is all that another project sees. The rules and their claims are in src/.
+pub module
+
+must not panic
+
+import ./src/areas
+import ./src/bills
+import ./src/exemptions
+import ./src/names
+import ./src/proposals
+import ./src/units
+
+// The question.
+pub type Property = bills.Property
+pub type Exemption = exemptions.Exemption
+pub type Relief = exemptions.Relief
+pub type Target = exemptions.Target
+pub type TaxArea = areas.TaxArea
+pub type District = areas.District
+pub type Levy = areas.Levy
+pub type Proposal = proposals.Proposal
+
+// The answer.
+pub type Comparison = proposals.Comparison
+pub type Change = proposals.Change
+pub type Bill = bills.Bill
+pub type DistrictBill = bills.DistrictBill
+pub type Line = bills.Line
+
+// The reasons for a refusal.
+pub type NameError = names.NameError
+pub type TooLarge = units.TooLarge
+
+// Numbers.
+pub type Usd = units.Usd
+pub type Amount = units.Amount
+pub type Mills = units.Mills
+pub type Rate = units.Rate
+pub type Percent = units.Percent
+pub type Growth = units.Growth
+pub type Share = units.Share
+
+// Returns the bills with and without the proposal, and what changes between them. An exemption may
+// name the proposed levy.
+pub fn compare(property: Property, area: TaxArea, proposal: Proposal) -> Comparison
+    fails NameError | TooLarge {
+  claim same as proposals.compare
+
+  proposals.compare(property, area, proposal)
+}
