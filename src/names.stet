@@ -1,7 +1,7 @@
 // Refuses names that would make a bill wrong without anyone noticing. What's listed twice would be
 // counted twice, and an exemption with a misspelled target would be lost.
-import ./areas { District }
-import ./exemptions { Exemption }
+import ./areas { District, Levy }
+import ./exemptions { Exemption, Target }
 
 pub type NameError =
   | repeated_district(Text)
@@ -28,9 +28,17 @@ pub NameError is Shown {
 }
 
 pub fn check(districts: [District], exemptions: [Exemption]) {
+  claim succeeds == are_valid(districts, exemptions)
+  claim if fails NameError(error) { is_true_of(error, districts, exemptions) }
+
   levies_by_district = index_levies(districts)
   var seen = Set<Text>()
-  for exemption in exemptions {
+  for at, exemption in exemptions {
+    invariant are_valid(districts, exemptions[..at])
+    invariant every name: Text {
+      seen.has(name) == (exemptions[..at].count(earlier => earlier.name == name) > 0)
+    }
+
     if not seen.add(exemption.name) { fail NameError.repeated_exemption(exemption.name) }
     for target in exemption.covers {
       levies = levies_by_district.get(target.district)
@@ -43,11 +51,20 @@ pub fn check(districts: [District], exemptions: [Exemption]) {
 }
 
 fn index_levies(districts: [District]) -> Map<Text, Set<Text>> {
+  claim succeeds == has_no_repeats(districts)
+  claim if succeeds { is_index_of(result, districts) }
+  claim if fails NameError(error) { is_true_of(error, districts, []) }
+
   var index = Map<Text, Set<Text>>()
-  for district in districts {
+  for at, district in districts {
+    invariant has_no_repeats(districts[..at]), is_index_of(index, districts[..at])
+
     if index.has(district.name) { fail NameError.repeated_district(district.name) }
     var levies = Set<Text>()
-    for levy in district.levies {
+    for done, levy in district.levies {
+      invariant are_distinct_levies(district.levies[..done]),
+        are_names_of(levies, district.levies[..done])
+
       if not levies.add(levy.name) { fail NameError.repeated_levy(district.name, levy.name) }
     }
 
@@ -55,4 +72,78 @@ fn index_levies(districts: [District]) -> Map<Text, Set<Text>> {
   }
 
   index
+}
+
+// Nothing is listed twice, and all that the exemptions cover is there.
+pub spec fn are_valid(districts: [District], exemptions: [Exemption]) -> Bool {
+  has_no_repeats(districts)
+    and are_distinct_exemptions(exemptions)
+    and every exemption in exemptions {
+      every target in exemption.covers { has_target(districts, target) }
+    }
+}
+
+pub spec fn has_no_repeats(districts: [District]) -> Bool {
+  every i, district in districts {
+    are_distinct_levies(district.levies) and every j in 0..i { districts[j].name != district.name }
+  }
+}
+
+pub spec fn are_distinct_levies(levies: [Levy]) -> Bool {
+  every i, levy in levies {
+    every j in 0..i { levies[j].name != levy.name }
+  }
+}
+
+pub spec fn are_distinct_exemptions(exemptions: [Exemption]) -> Bool {
+  every i, exemption in exemptions {
+    every j in 0..i { exemptions[j].name != exemption.name }
+  }
+}
+
+pub spec fn has_target(districts: [District], target: Target) -> Bool {
+  any district in districts {
+    district.name == target.district
+      and (target.levy is none or (target.levy is some(name) and has_levy(district.levies, name)))
+  }
+}
+
+pub spec fn has_district(districts: [District], name: Str) -> Bool {
+  any district in districts { district.name == name }
+}
+
+pub spec fn has_levy(levies: [Levy], name: Str) -> Bool {
+  any levy in levies { levy.name == name }
+}
+
+// The mistake that an error describes is really there.
+pub spec fn is_true_of(error: NameError, districts: [District], exemptions: [Exemption]) -> Bool {
+  match error {
+    :repeated_district(name) => districts.count(district => district.name == name) > 1
+    :repeated_levy(home, name) => any district in districts {
+      district.name == home and district.levies.count(levy => levy.name == name) > 1
+    }
+    :repeated_exemption(name) => exemptions.count(exemption => exemption.name == name) > 1
+    :unknown_proposal_district(name) => not has_district(districts, name)
+    :unknown_exempt_district(name, district) => not has_district(districts, district)
+      and any exemption in exemptions {
+        exemption.name == name and any target in exemption.covers { target.district == district }
+      }
+    :unknown_exempt_levy(name, district, levy) => any exemption in exemptions {
+      exemption.name == name and any target in exemption.covers {
+        target.district == district and target.levy == levy and not has_target(districts, target)
+      }
+    }
+  }
+}
+
+spec fn is_index_of(index: Map<Text, Set<Text>>, districts: [District]) -> Bool {
+  every name: Text { index.has(name) == has_district(districts, name) }
+    and every district in districts {
+      index.get(district.name) is some(names) and are_names_of(names, district.levies)
+    }
+}
+
+spec fn are_names_of(names: Set<Text>, levies: [Levy]) -> Bool {
+  every name: Text { names.has(name) == has_levy(levies, name) }
 }

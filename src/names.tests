@@ -28,3 +28,14 @@ test "an exemption has to name a district, or one of that district's levies" {
     covering(Target { district: "County", levy: "Bond" }),
   ]) fails :unknown_exempt_levy("Senior", "County", "Bond")
 }
+
+fn message(error: NameError) -> Text { "{error}" }
+
+test message {
+  :repeated_district("Fire")                     => `the district "Fire" is listed twice`
+  :repeated_levy("Fire", "Bond")                 => `"Fire" has two levies named "Bond"`
+  :repeated_exemption("Senior")                  => `the exemption "Senior" is listed twice`
+  :unknown_proposal_district("Fire")             => `the proposal is for "Fire", which isn't one of the districts`
+  :unknown_exempt_district("Senior", "Fire")     => `the exemption "Senior" covers "Fire", which isn't one of the districts`
+  :unknown_exempt_levy("Senior", "Fire", "Bond") => `the exemption "Senior" covers "Bond", which isn't a levy of "Fire"`
+}
