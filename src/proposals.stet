@@ -7,10 +7,14 @@ import json { Json }
 import ./areas { District, Levy, TaxArea }
 import ./bills {
   Basis, Bill, DistrictBill, Line, Property, basis_of, is_bill_for, is_district_bill_for,
-  is_line_for,
+  is_line_for, is_too_large,
 }
 import ./ceiling { billed_units, requested_units }
-import ./names { NameError }
+import ./exemptions { Exemption, Target }
+import ./names {
+  NameError, are_distinct_exemptions, are_distinct_levies, has_district, has_levy, has_no_repeats,
+  has_target,
+}
 import ./units { Amount, Usd }
 
 // A new levy for one of the area's districts.
@@ -57,9 +61,25 @@ pub fn compare(property: Property, area: TaxArea, proposal: Proposal) -> Compari
 
   claim if succeeds { result.cost <= result.proposed_tax }
 
+  // A repeated or unknown name is always refused, for a reason that's true. Any other question is
+  // answered, unless one of its bills can't be held.
+  claim (fails NameError(_)) == not has_valid_names(area.districts, property.exemptions, proposal)
+  claim if area.districts.find_where(district => district.name == proposal.district) is some(home) {
+    if fails NameError(error) {
+      names.is_true_of(error, with_levy(area, home, proposal.levy).districts, property.exemptions)
+    } else {
+      fails
+        == (is_too_large(property, area)
+          or is_too_large(property, with_levy(area, home, proposal.levy)))
+    }
+  } else {
+    fails NameError(:unknown_proposal_district(name)) and name == proposal.district
+  }
+
   home = area.districts.find_where(district => district.name == proposal.district)
     else fail NameError.unknown_proposal_district(proposal.district)
   changed = with_levy(area, home, proposal.levy)
+  proof names_carry_over(area, changed, home, property.exemptions, proposal)
   names.check(changed.districts, property.exemptions)
 
   before = bills.calculate(property, area)
@@ -102,6 +122,28 @@ fn changes_between(before: Bill, after: Bill) -> List<Change> {
   }
 
   changes
+}
+
+// Nothing is listed twice, the proposal is a new levy of a known district, and exemptions cover
+// only what's there or what's proposed.
+spec fn has_valid_names(
+  districts: [District],
+  exemptions: [Exemption],
+  proposal: Proposal,
+) -> Bool {
+  has_no_repeats(districts)
+    and are_distinct_exemptions(exemptions)
+    and has_district(districts, proposal.district)
+    and not has_target(districts, target_of(proposal))
+    and every exemption in exemptions {
+      every target in exemption.covers {
+        has_target(districts, target) or target == target_of(proposal)
+      }
+    }
+}
+
+spec fn target_of(proposal: Proposal) -> Target {
+  Target { district: proposal.district, levy: proposal.levy.name }
 }
 
 spec fn is_with_levy(changed: TaxArea, area: TaxArea, home: Int, levy: Levy) -> Bool {
