@@ -71,6 +71,10 @@ pub fn calculate(property: Property, area: TaxArea) -> Bill {
   // A bill is refused only if its rates or its total can't be held.
   claim fails == is_too_large(property, area)
 
+  // That takes more than 1,000 mills in all, however much the property is worth.
+  claim if all_rate_units(area.districts) <= 1_000_000_000 { succeeds }
+
+  proof modest_rates_fit(property, area)
   basis = Basis {
     assessed: assessed_value(property.market_value, property.last_assessment, area.assessment_cap),
     exemptions: property.exemptions,
@@ -186,6 +190,11 @@ pub spec fn is_too_large(property: Property, area: TaxArea) -> Bool {
   }
 
   area.districts.sum(district => district_cents(district, basis)) > Int.max_value()
+}
+
+// The sum of all the rates, under the ceiling or not, before any is reduced.
+pub spec fn all_rate_units(districts: [District]) -> Int {
+  districts.sum(district => district.levies.sum(levy => levy.rate.units))
 }
 
 pub spec fn keeps_ceiling(bill: Bill, limit: Rate) -> Bool {

@@ -6,8 +6,8 @@ part proofs/proposals
 import json { Json }
 import ./areas { District, Levy, TaxArea }
 import ./bills {
-  Basis, Bill, DistrictBill, Line, Property, basis_of, is_bill_for, is_district_bill_for,
-  is_line_for, is_too_large,
+  Basis, Bill, DistrictBill, Line, Property, all_rate_units, basis_of, is_bill_for,
+  is_district_bill_for, is_line_for, is_too_large,
 }
 import ./ceiling { billed_units, requested_units }
 import ./exemptions { Exemption, Target }
@@ -76,12 +76,19 @@ pub fn compare(property: Property, area: TaxArea, proposal: Proposal) -> Compari
     fails NameError(:unknown_proposal_district(name)) and name == proposal.district
   }
 
+  // Every real question is answered: it would take a tax of over 100% for a bill to be too large.
+  claim if has_valid_names(area.districts, property.exemptions, proposal)
+      and all_rate_units(area.districts) + proposal.levy.rate.units <= 1_000_000_000 {
+    succeeds
+  }
+
   home = area.districts.find_where(district => district.name == proposal.district)
     else fail NameError.unknown_proposal_district(proposal.district)
   changed = with_levy(area, home, proposal.levy)
   proof names_carry_over(area, changed, home, property.exemptions, proposal)
   names.check(changed.districts, property.exemptions)
 
+  proof rates_grow(area.districts, changed.districts, home, proposal.levy)
   before = bills.calculate(property, area)
   after = bills.calculate(property, changed)
   proposed = after.districts[home].lines.last() else never

@@ -1,5 +1,6 @@
 import ./exemptions { Exemption, Target }
 import ./samples { house, limited, outside, town }
+import ./units { TooLarge }
 
 fn for_schools(take levy: Levy) -> Proposal { Proposal { district: "Schools", levy } }
 fn Comparison.amounts(self) -> List<Usd> { @changes.map(change => change.amount) }
@@ -54,4 +55,12 @@ test "a proposal can't take the name of one of its district's levies" {
     "Schools",
     "Bond",
   )
+}
+
+test "a question is refused if just one of its bills is too large to hold" {
+  most = Property { market_value: Usd.units(Int.max_value()) }
+  area = TaxArea { districts: [District { name: "Schools", levies: [outside("Bond", 999)] }] }
+  expect compare(most, area, for_schools(outside("New gym", 1))).with_proposal.total
+    == most.market_value - 0.01  // Both taxes are rounded down.
+  expect compare(most, area, for_schools(outside("New gym", 1.000001))) fails TooLarge {}
 }

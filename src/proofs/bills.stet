@@ -49,3 +49,49 @@ proof fn part_of_total(districts: [District], at: Int, basis: Basis) {
       + district_cents(districts[at], basis)
     <= districts.sum(each => district_cents(each, basis))
 }
+
+// At 1,000 mills a bill is at most the assessment, which is an amount that can be held.
+proof fn modest_rates_fit(property: Property, area: TaxArea) {
+  claim if all_rate_units(area.districts) <= 1_000_000_000 { not is_too_large(property, area) }
+
+  if all_rate_units(area.districts) <= 1_000_000_000 {
+    request_is_part_of_all(area.districts)
+    basis = Basis {
+      assessed: assessed_value(
+        property.market_value, property.last_assessment, area.assessment_cap,
+      ),
+      exemptions: property.exemptions,
+      requested: Mills.units(requested_units(area.districts)),
+      ceiling: area.rate_ceiling,
+    }
+
+    districts_within_full_rates(area.districts, basis)
+  }
+}
+
+proof fn request_is_part_of_all(districts: [District]) {
+  claim requested_units(districts) <= all_rate_units(districts)
+}
+
+proof fn districts_within_full_rates(districts: [District], basis: Basis) {
+  claim districts.sum(district => district_cents(district, basis)) * 1_000_000_000
+    <= basis.assessed.units * all_rate_units(districts)
+
+  if districts.last() is some(last) {
+    districts_within_full_rates(districts[..districts.size - 1], basis)
+    levies_within_full_rates(last.name, last.levies, basis)
+  }
+}
+
+proof fn levies_within_full_rates(district: Str, levies: [Levy], basis: Basis) {
+  claim levies.sum(levy => tax_cents(district, levy, basis)) * 1_000_000_000
+    <= basis.assessed.units * levies.sum(levy => levy.rate.units)
+
+  if levies.last() is some(last) {
+    levies_within_full_rates(district, levies[..levies.size - 1], basis)
+    prove 0 <= billed_units(last, basis.requested.units, basis.ceiling) <= last.rate.units
+    prove taxable_cents(basis.assessed, basis.exemptions, district, last.name)
+      <= basis.assessed.units
+    prove tax_cents(district, last, basis) * 1_000_000_000 <= basis.assessed.units * last.rate.units
+  }
+}

@@ -53,7 +53,7 @@ proof fn proposal_spares_others(
   claim after.total.units - before.total.units
     <= after.districts[home].lines[area.districts[home].levies.size].tax.units
 
-  request_grows(area.districts, changed.districts, home, levy)
+  rates_grow(area.districts, changed.districts, home, levy)
   was = basis_of(before, property, area)
   now = basis_of(after, property, changed)
   added = after.districts[home].lines[area.districts[home].levies.size].tax.units
@@ -85,7 +85,7 @@ spec fn asks_more(was: Basis, now: Basis, levy: Levy) -> Bool {
     and now.requested.units == was.requested.units + added_request(levy)
 }
 
-proof fn request_grows(before: [District], after: [District], home: Int, levy: Levy) {
+proof fn rates_grow(before: [District], after: [District], home: Int, levy: Levy) {
   require 0 <= home, before.size == after.size
   require every i, district in before {
     after[i].levies == if i == home { district.levies + [levy] } else { district.levies }
@@ -93,10 +93,12 @@ proof fn request_grows(before: [District], after: [District], home: Int, levy: L
 
   claim requested_units(after)
     == requested_units(before) + (if home < before.size { added_request(levy) } else { 0 })
+  claim all_rate_units(after)
+    == all_rate_units(before) + (if home < before.size { levy.rate.units } else { 0 })
 
   if before.size > 0 {
     last = before.size - 1
-    request_grows(before[..last], after[..last], home, levy)
+    rates_grow(before[..last], after[..last], home, levy)
   }
 }
 
