@@ -48,7 +48,7 @@ Add it to your project, where DIR is this folder and `civic` is any scope that y
 
     stet add DIR civic/levy_bill
 
-`compare` returns both bills, or fails with a `NameError` or `TooLarge`. [levy_bill.stet](levy_bill.stet) lists all that you can import.
+`compare` returns both bills, and `calculate(property, area)` returns one. Each checks the names, and can fail with a `NameError` or `TooLarge`. [levy_bill.stet](levy_bill.stet) lists all that you can import.
 
 ```stet
 import civic/levy_bill { District, Levy, Property, Proposal, TaxArea }

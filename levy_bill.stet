@@ -49,3 +49,16 @@ pub fn compare(property: Property, area: TaxArea, proposal: Proposal) -> Compari
 
   proposals.compare(property, area, proposal)
 }
+
+// Returns a single bill, after the same check on names as `compare` makes.
+pub fn calculate(property: Property, area: TaxArea) -> Bill fails NameError | TooLarge {
+  spec has_valid_names = names.are_valid(area.districts, property.exemptions)
+
+  claim if succeeds { bills.is_bill_for(result, property, area) }
+  claim succeeds == (has_valid_names and not bills.is_too_large(property, area))
+  claim (fails NameError(_)) == not has_valid_names
+  claim if fails NameError(error) { names.is_true_of(error, area.districts, property.exemptions) }
+
+  names.check(area.districts, property.exemptions)
+  bills.calculate(property, area)
+}

@@ -44,6 +44,7 @@ internal data Basis { assessed: Amount, exemptions: [Exemption], requested: Rate
 // A rate of this many units would take the whole taxable value.
 const whole_in_rate_units = 1_000_000_000
 
+// The caller checks the names first.
 pub fn calculate(property: Property, area: TaxArea) -> Bill {
   claim if succeeds { is_bill_for(result, property, area) }
 

@@ -1,0 +1,14 @@
+import ./src/samples { house, town }
+
+test "a single bill" { expect calculate(house(), town()).total == 2_006.50 }
+
+test "a single bill can't count an exemption twice" {
+  property = Property { ..house(), exemptions: house().exemptions + house().exemptions }
+  expect calculate(property, town()) fails :repeated_exemption("Homestead")
+}
+
+test "a single bill can't lose an exemption to a misspelled name" {
+  var property = house()
+  property.exemptions[0].covers[0].district = "county"
+  expect calculate(property, town()) fails :unknown_exempt_district("Homestead", "county")
+}
