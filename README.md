@@ -35,6 +35,18 @@ Start from a copy of [the example](examples/maple-street.json). Dollars have up 
 
 Unknown fields, repeated names and names that match nothing are refused.
 
+## The JSON output
+Here is [the example's](examples/maple-street.answer.json). Every field is always there. Dollars have 2 decimal places, and rates 6.
+
+| Field | Meaning |
+|-|-|
+| `without_proposal`, `with_proposal` | The two bills. Each has `assessed`, `districts`, a `total`, and the `requested_rate` that the levies under the ceiling ask for together. |
+| a bill's `districts` | Each has a `name`, `lines`, a `total`, and what's `taxable` after the exemptions that cover all of it. |
+| a district's `lines` | Each has the `levy` as it was given, its own `taxable` value, its `billed_rate` and its `tax`. The proposed levy comes last. |
+| `changes` | For each `district`, the `amount` that it gains. A loss is negative. |
+| `proposed_tax` | What the proposed levy itself charges. |
+| `cost` | The change in the whole bill, which can be negative. |
+
 ## How a bill is worked out
 1. The assessment is the market value, or last year's assessment plus the cap if that's less.
 2. A levy's taxable value is the assessment less the exemptions that cover it, and at least 0. A percentage is of the whole assessment.

@@ -6,6 +6,7 @@ import ../samples { house, limited, town }
 
 const example: Str = embed "../../examples/maple-street.json"
 const example_report: Str = embed "../../examples/maple-street.txt"
+const example_answer: Str = embed "../../examples/maple-street.answer.json"
 
 fn with_tool(scene: fn()) {
   scenarios.run(main, autostart: false, files: [("house.json", example)], scene)
@@ -15,6 +16,53 @@ test "the example's report" with scenarios {
   with_tool(() => {
     expect run_command("house.json") == CommandResult { stdout: example_report }
   })
+}
+
+// Other programs read these names, so the text is compared, and not what it decodes to.
+test "the example's JSON" with scenarios {
+  with_tool(() => {
+    expect run_command("--json house.json") == CommandResult { stdout: example_answer }
+  })
+}
+
+test "JSON keeps a negative cost and an awkward name" {
+  question = `
+    {
+      "property": {
+        "market_value": 100000,
+        "exemptions": [{
+          "name": "Senior",
+          "takes_off": { "percent": 99.5 },
+          "covers": [{ "district": "Peña \"A\", {1}\\", "levy": "New" }]
+        }]
+      },
+      "area": {
+        "rate_ceiling": 2,
+        "districts": [{
+          "name": "Peña \"A\", {1}\\",
+          "levies": [{ "name": "Old", "rate": 2, "is_under_ceiling": true }]
+        }]
+      },
+      "proposal": {
+        "district": "Peña \"A\", {1}\\",
+        "levy": { "name": "New", "rate": 2, "is_under_ceiling": true }
+      }
+    }
+    `
+
+  // Both rates are halved, so the old levy falls by $100, and the new one takes 1 mill of $500.
+  ending = `
+      "changes": [
+        {
+          "district": "Peña \"A\", {1}\\",
+          "amount": -99.50
+        }
+      ],
+      "proposed_tax": 0.50,
+      "cost": -99.50
+    }
+    `
+  expect answer(question, true).ends_with(ending + "\n")
 }
 
 test "the JSON output is the library's comparison" with scenarios {
