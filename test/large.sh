@@ -21,3 +21,9 @@ grep -qF 'would add $250,000,000.00' report
 "$PROGRAM" --json large.json > report.json
 grep -qF '"total": 4500000000.00' report.json
 grep -qF '"cost": 250000000.00' report.json
+
+# The report is larger than a pipe holds, so a reader that stops early loses the rest of it.
+{ "$PROGRAM" large.json 2> err || echo $? > code; } | head -n 1 > first_line
+echo 3 | diff - code
+grep -qF 'Market value' first_line
+grep -qF 'the output is incomplete' err

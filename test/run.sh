@@ -31,3 +31,14 @@ expect_text err 'no such file or folder'
 
 expect_exit 0 "$PROGRAM" --help
 expect_text out usage
+
+expect_exit 2 "$PROGRAM" --csv
+expect_text err 'unknown option'
+
+# Every write fails when standard output is open only for reading.
+without_output() { "$@" 1< /dev/null; }
+
+for argument in "$example" --help; do
+  expect_exit 3 without_output "$PROGRAM" "$argument"
+  expect_text err 'the output is incomplete'
+done

@@ -38,10 +38,20 @@ fn report_error(exit_code: u8, message: Str) -> u8 {
   io.report(exit_code, "levy-bill: {system.unquoted_line(message)}")
 }
 
-fn main() -> u8 {
-  options = cli.read<Options>("levy-bill") catch e { return cli.report(e) }
-  input = read_input(options.file) catch e { return report_error(2, "{e}") }
-  output = answer(input, options.as_json) catch e { return report_error(1, "{e}") }
+// Returns the exit code.
+fn print(output: Str) -> u8 {
   io.write_stdout(output) catch e { return report_error(3, "the output is incomplete: {e}") }
   0
+}
+
+fn main() -> u8 {
+  // If cli printed the help itself, losing it would exit with 101.
+  options = cli.read<Options>("levy-bill", prints_help: false) catch e {
+    if e.reason is :help { return print(e.help.map(line => "{line}\n").join("")) }
+    return cli.report(e)
+  }
+
+  input = read_input(options.file) catch e { return report_error(2, "{e}") }
+  output = answer(input, options.as_json) catch e { return report_error(1, "{e}") }
+  print(output)
 }

@@ -1,7 +1,7 @@
 // These tests run the real main on a simulated machine.
 import levy_bill { Comparison }
 import tasks
-import server/scenarios { CommandResult, run_command }
+import server/scenarios { CommandResult, run_command, start_command }
 import ../samples { house, limited, town }
 
 const example: Str = embed "../../examples/maple-street.json"
@@ -98,6 +98,23 @@ test "a missing file" with scenarios {
   with_tool(() => {
     expect run_command("x")
       == CommandResult { exit_code: 2, stderr: "levy-bill: \"x\": no such file or folder\n" }
+  })
+}
+
+test "a wrong option" with scenarios {
+  with_tool(() => {
+    expect run_command("--csv house.json")
+      == CommandResult { exit_code: 2, stderr: "levy-bill: unknown option --csv (see --help)\n" }
+  })
+}
+
+test "output that nobody reads is reported as lost" with scenarios {
+  arguments = each("house.json", "--json house.json", "--help")
+  with_tool(() => {
+    tool = start_command(arguments, has_piped_output: true)
+    tool.close_output()
+    expect tool.wait_for_exit(10s) == 3
+    expect tool.stderr().starts_with("levy-bill: the output is incomplete: ")
   })
 }
 
