@@ -94,6 +94,23 @@ test "a mistake in the input is explained, and no bill is printed" with scenario
   })
 }
 
+// Each of these would give a plausible but wrong bill if it were accepted.
+test "input that could be misread is refused" {
+  (right, wrong, message) = each(
+    (`"exemptions": [`, `"exemptions": [], "exemptions": [`, `exemptions": appears twice`),
+    (`"levy": "Operating"`, `"levi": "Operating"`, "levi isn't allowed here. Did you mean levy?"),
+    ("26000", `26000, "percent": 5`, `takes_off.dollars": isn't valid`),
+    ("26000", "-26000", `takes_off.dollars": must be at least 0`),
+    (`"rate": 5`, `"rate": -5`, `rate": must be at least 0`),
+    (`"rate": 5`, `"rate": 5.0000001`, `rate": must have at most 6 digits after the point`),
+    (`cap": 3`, `cap": -3`, `assessment_cap": must be at least 0`),
+    (`cap": 3`, `cap": 3.00001`, `assessment_cap": must have at most 4 digits after the point`),
+  )
+
+  said = answer(example.replace(right, wrong), false) catch e { "{e}" }
+  expect said.ends_with(message)
+}
+
 test "a missing file" with scenarios {
   with_tool(() => {
     expect run_command("x")
