@@ -7,7 +7,7 @@ import ./assessment { assessed_value }
 import ./ceiling {
   billed_rate, billed_units, granted_to, granted_units, rates_fit, requested_rate, requested_units,
 }
-import ./exemptions { Exemption, taxable_cents, taxable_value }
+import ./exemptions { Exemption, is_covered, taxable_cents, taxable_value }
 import ./units { Amount, Mills, Rate, TooLarge, Usd }
 
 pub data Property is Json {
@@ -96,6 +96,33 @@ pub fn calculate(property: Property, area: TaxArea) -> Bill {
   bill = Bill { assessed: basis.assessed, requested_rate: basis.requested, districts, total }
   proof bill_keeps_ceiling(bill, property, area)
   bill
+}
+
+// One more exemption, wherever it's listed, never raises a tax, and leaves the lines that it
+// doesn't cover as they were.
+pub proof fn exemption_does_no_harm(property: Property, exempt: Property, at: Int, area: TaxArea) {
+  require exempt.market_value == property.market_value
+  require exempt.last_assessment == property.last_assessment
+  require 0 <= at < exempt.exemptions.size, exempt.exemptions.without(at) == property.exemptions
+  claim if calculate(property, area) returns before and calculate(exempt, area) returns after {
+    every i, district in before.districts {
+      every j, line in district.lines {
+        if is_covered(exempt.exemptions[at], district.name, line.levy.name) {
+          after.districts[i].lines[j].tax <= line.tax
+        } else {
+          after.districts[i].lines[j] == line
+        }
+      }
+    }
+  }
+
+  prove every district in area.districts {
+    every levy in district.levies {
+      every assessed: Amount {
+        is_relieved(assessed, exempt.exemptions, at, district.name, levy.name)
+      }
+    }
+  }
 }
 
 fn Basis.bill_district(self, district: District) -> DistrictBill {

@@ -95,3 +95,12 @@ proof fn levies_within_full_rates(district: Str, levies: [Levy], basis: Basis) {
     prove tax_cents(district, last, basis) * 1_000_000_000 <= basis.assessed.units * last.rate.units
   }
 }
+
+// The exemption at `at` can only lower a levy's taxable value, and only if it covers that levy.
+spec fn is_relieved(assessed: Amount, all: [Exemption], at: Int, district: Str, levy: Str) -> Bool {
+  require 0 <= at < all.size
+
+  before = taxable_cents(assessed, all.without(at), district, levy)
+  after = taxable_cents(assessed, all, district, levy)
+  if is_covered(all[at], district, levy) { after <= before } else { after == before }
+}
