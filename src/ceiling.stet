@@ -66,15 +66,31 @@ pub proof fn rates_fit(districts: [District], limit: Rate) {
   districts_scale(districts, requested_units(districts), limit)
 }
 
-// Some levies that ask for `part` of the whole request are granted at most that part of the limit.
-spec fn is_scaled(granted: Int, part: Int, requested: Int, limit: Rate) -> Bool {
-  if requested <= limit.units { granted == part } else { granted * requested <= part * limit.units }
+// Nor are they cut by more than it takes. Rounding costs at most a millionth of a mill for each
+// levy.
+pub proof fn rates_fill(districts: [District], limit: Rate) {
+  claim granted_units(districts, requested_units(districts), limit) + levy_count(districts)
+    >= min(requested_units(districts), limit.units)
+
+  districts_scale(districts, requested_units(districts), limit)
+}
+
+pub spec fn levy_count(districts: [District]) -> Int {
+  districts.sum(district => district.levies.size)
+}
+
+// `count` levies that ask for `part` of the whole request are granted at most that part of the
+// limit, and fall short of it by at most a unit each.
+spec fn is_scaled(granted: Int, part: Int, count: Int, requested: Int, limit: Rate) -> Bool {
+  if requested <= limit.units { return granted == part }
+  granted * requested <= part * limit.units <= (granted + count) * requested
 }
 
 proof fn districts_scale(districts: [District], requested: Int, limit: Rate) {
   claim is_scaled(
     granted_units(districts, requested, limit),
     requested_units(districts),
+    levy_count(districts),
     requested,
     limit,
   )
@@ -86,5 +102,11 @@ proof fn districts_scale(districts: [District], requested: Int, limit: Rate) {
 }
 
 proof fn levies_scale(levies: [Levy], requested: Int, limit: Rate) {
-  claim is_scaled(granted_to(levies, requested, limit), requested_by(levies), requested, limit)
+  claim is_scaled(
+    granted_to(levies, requested, limit),
+    requested_by(levies),
+    levies.size,
+    requested,
+    limit,
+  )
 }
