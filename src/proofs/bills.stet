@@ -55,7 +55,6 @@ proof fn modest_rates_fit(property: Property, area: TaxArea) {
   claim if all_rate_units(area.districts) <= 1_000_000_000 { not is_too_large(property, area) }
 
   if all_rate_units(area.districts) <= 1_000_000_000 {
-    request_is_part_of_all(area.districts)
     basis = Basis {
       assessed: assessed_value(
         property.market_value, property.last_assessment, area.assessment_cap,
@@ -67,10 +66,6 @@ proof fn modest_rates_fit(property: Property, area: TaxArea) {
 
     districts_within_full_rates(area.districts, basis)
   }
-}
-
-proof fn request_is_part_of_all(districts: [District]) {
-  claim requested_units(districts) <= all_rate_units(districts)
 }
 
 proof fn districts_within_full_rates(districts: [District], basis: Basis) {
@@ -89,7 +84,6 @@ proof fn levies_within_full_rates(district: Str, levies: [Levy], basis: Basis) {
 
   if levies.last() is some(last) {
     levies_within_full_rates(district, levies[..levies.size - 1], basis)
-    prove 0 <= billed_units(last, basis.requested.units, basis.ceiling) <= last.rate.units
     prove taxable_cents(basis.assessed, basis.exemptions, district, last.name)
       <= basis.assessed.units
     prove tax_cents(district, last, basis) * 1_000_000_000 <= basis.assessed.units * last.rate.units

@@ -13,28 +13,6 @@ proof fn names_carry_over(
   require is_with_levy(changed, area, home, proposal.levy)
   claim names.are_valid(changed.districts, exemptions)
     == has_valid_names(area.districts, exemptions, proposal)
-
-  one_more_name(area.districts[home].levies, proposal.levy)
-  prove has_no_repeats(changed.districts)
-    == (has_no_repeats(area.districts)
-      and not has_levy(area.districts[home].levies, proposal.levy.name))
-  prove if has_no_repeats(area.districts) {
-    has_target(area.districts, target_of(proposal))
-      == has_levy(area.districts[home].levies, proposal.levy.name)
-  }
-
-  prove every target: Target {
-    has_target(changed.districts, target)
-      == (has_target(area.districts, target) or target == target_of(proposal))
-  }
-}
-
-proof fn one_more_name(levies: [Levy], levy: Levy) {
-  claim are_distinct_levies(levies + [levy])
-    == (are_distinct_levies(levies) and not has_levy(levies, levy.name))
-  claim every name: Text {
-    has_levy(levies + [levy], name) == (has_levy(levies, name) or name == levy.name)
-  }
 }
 
 // A proposal can only add to what's asked for under the ceiling, and that can only lower a rate.
