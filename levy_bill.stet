@@ -46,6 +46,7 @@ pub type Share = units.Share
 pub fn compare(property: Property, area: TaxArea, proposal: Proposal) -> Comparison
     fails NameError | TooLarge {
   claim same as proposals.compare
+  claim terminates
 
   proposals.compare(property, area, proposal)
 }
@@ -58,6 +59,7 @@ pub fn calculate(property: Property, area: TaxArea) -> Bill fails NameError | To
   claim succeeds == (has_valid_names and not bills.is_too_large(property, area))
   claim (fails NameError(_)) == not has_valid_names
   claim if fails NameError(error) { names.is_true_of(error, area.districts, property.exemptions) }
+  claim terminates
 
   names.check(area.districts, property.exemptions)
   bills.calculate(property, area)
