@@ -16,7 +16,10 @@ SPEC.md names no state, and states differ. These are the choices made here.
 5. The districts' amounts add up to my bill, to the cent.
 6. The cost that I'm shown is the difference between my two bills, and the changes for the districts add up to it.
 7. A proposal never raises what I pay for any other levy.
+8. No exemption is counted twice or lost because a name is repeated or unknown. Such a question is refused, and every other is answered, unless its totals are too large to hold.
 
 ## Other rules
 - Names are compared exactly, so "County" and "county" are different districts.
 - A last assessment of 0 is taken at its word, so a cap holds the assessment at 0. A property with no earlier assessment leaves it out.
+- An exemption whose `covers` is empty is accepted, and takes nothing off. One that covers the same levy twice is taken once.
+- `calculate` knows of no proposal, so it refuses an exemption that names a levy which is only proposed.

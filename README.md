@@ -78,13 +78,30 @@ fn main() {
 ```
 
 ## What's proved and what's tested
-These are proved of the library, for every input:
+These are proved of `compare` and `calculate`, for every input.
+
+**The bill**
 - An assessment is the largest amount that's within both the cap and the market value.
-- An exemption reduces only the levies that it covers, and never makes a value negative.
-- The levies under the ceiling never exceed it together, either in rate or in dollars on the assessment. They're reduced only if they would, and then in proportion. Those outside it keep their full rates.
+- An exemption reduces only the levies that it covers, and never makes a value negative. One more exemption never raises a tax.
+- The levies under the ceiling never exceed it together, either in rate or in dollars on the assessment. They're reduced only if they would, and then in proportion. Their rates then fall short of the ceiling by at most a millionth of a mill for each levy on the bill. Those outside it keep their full rates.
 - Each tax is its taxable value times its billed rate, rounded down. The taxes add up to their district's amount, and the districts' amounts to the bill, exactly.
+
+**The proposal**
 - The cost is the difference between the two bills, and the districts' changes add up to it.
 - A proposal never raises another levy's tax, and never costs more than its own. It changes another levy only if both are under the ceiling.
-- `compare` never crashes. `calculate` refuses a bill only if its total passes about $92 quadrillion, or the rates under the ceiling about 9 trillion mills.
 
-Only tested: which names `compare` accepts and refuses, that the order of the input changes no amount, reading and writing JSON, the report and the exit codes. Both bills are also compared with a separate plain model on generated inputs.
+**What's answered and what's refused**
+- You get a `NameError` exactly when two districts, two exemptions or two of a district's levies share a name, or when an exemption or the proposal names something that isn't there. The proposed levy counts as one of its district's. The mistake that the error describes is really in the input.
+- Anything else is answered, unless a bill's total passes about $92 quadrillion, or the rates under the ceiling about 9 trillion mills. Neither can happen if all the rates, with the proposal's, come to at most 1,000 mills.
+- Both calls finish, and neither crashes unless memory runs out.
+
+The proofs begin with the values that the library is given, and stop at those that it returns. They know an exemption only by its name, so one that's entered under two names counts twice.
+
+**Checked at run time:** that no number in the input is negative, and that an exemption is at most 100%. The command refuses such input. In your own code, making such a value panics.
+
+**Only tested:**
+- Reading JSON, the fields of `--json`, the report, the wording of the refusals, and each exit code.
+- That the order of the input changes no amount.
+- That another project can add the library and run the example above.
+
+Both bills are also compared with a separate plain model on generated inputs, and a script runs 10,000 districts through the command.
