@@ -11,10 +11,7 @@ import ./bills {
 }
 import ./ceiling { billed_units, requested_units }
 import ./exemptions { Exemption, Target }
-import ./names {
-  NameError, are_distinct_exemptions, are_distinct_levies, has_district, has_levy, has_no_repeats,
-  has_target,
-}
+import ./names { NameError, are_distinct_exemptions, has_district, has_no_repeats, has_target }
 import ./units { Amount, Usd }
 
 // A new levy for one of the area's districts.
