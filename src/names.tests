@@ -20,6 +20,23 @@ test "nothing may be listed twice" {
   expect check(districts, []) fails :repeated_levy("Fire", "General")
 }
 
+test "a repeat isn't hidden by case, a stray space or an accent's encoding" {
+  name = "Peña"
+  again = each("peña", "PEÑA", "Peña ", "\u{a0}Peña", "Pen\u{303}a")
+  districts = [name, again].map(typed => District { name: typed, levies: [] })
+  expect check(districts, []) fails :repeated_district(again)
+
+  levies = [name, again].map(typed => limited(typed, 1))
+  expect check([District { name: "Fire", levies }], []) fails :repeated_levy("Fire", again)
+
+  exemptions = [name, again].map(typed => Exemption { ..house().exemptions[0], name: typed })
+  expect check(town().districts, exemptions) fails :repeated_exemption(again)
+}
+
+test "names that read differently aren't repeats" {
+  check(["Peña", "Pena", "Peña 2"].map(name => District { name, levies: [] }), [])
+}
+
 test "an exemption has to name a district, or one of that district's levies" {
   expect check(town().districts, [
     covering(Target { district: "county" }),

@@ -51,10 +51,9 @@ test "a proposal has to be for one of the districts" {
 }
 
 test "a proposal can't take the name of one of its district's levies" {
-  expect compare(house(), town(), for_schools(outside("Bond", 1))) fails :repeated_levy(
-    "Schools",
-    "Bond",
-  )
+  name = each("Bond", "bond", "Bond ")
+  proposal = for_schools(outside(name, 1))
+  expect compare(house(), town(), proposal) fails :repeated_levy("Schools", name)
 }
 
 test "a question is refused if just one of its bills is too large to hold" {
