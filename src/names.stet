@@ -1,5 +1,6 @@
 // Refuses names that would make a bill wrong without anyone noticing. What's listed twice would be
 // counted twice, and an exemption with a misspelled target would be lost.
+import unicode { name_key }
 import ./areas { District, Levy }
 import ./exemptions { Exemption, Target }
 
@@ -83,21 +84,26 @@ pub spec fn are_valid(districts: [District], exemptions: [Exemption]) -> Bool {
     }
 }
 
+// A person would read these as one name. They differ at most in case, in spaces at their ends, or
+// in how an accent is encoded.
+pub spec fn is_same_name(a: Str, b: Str) -> Bool { name_key(a) == name_key(b) }
+
 pub spec fn has_no_repeats(districts: [District]) -> Bool {
   every i, district in districts {
-    are_distinct_levies(district.levies) and every j in 0..i { districts[j].name != district.name }
+    are_distinct_levies(district.levies)
+      and every j in 0..i { not is_same_name(districts[j].name, district.name) }
   }
 }
 
 pub spec fn are_distinct_levies(levies: [Levy]) -> Bool {
   every i, levy in levies {
-    every j in 0..i { levies[j].name != levy.name }
+    every j in 0..i { not is_same_name(levies[j].name, levy.name) }
   }
 }
 
 pub spec fn are_distinct_exemptions(exemptions: [Exemption]) -> Bool {
   every i, exemption in exemptions {
-    every j in 0..i { exemptions[j].name != exemption.name }
+    every j in 0..i { not is_same_name(exemptions[j].name, exemption.name) }
   }
 }
 
@@ -119,11 +125,12 @@ pub spec fn has_levy(levies: [Levy], name: Str) -> Bool {
 // The mistake that an error describes is really there.
 pub spec fn is_true_of(error: NameError, districts: [District], exemptions: [Exemption]) -> Bool {
   match error {
-    :repeated_district(name) => districts.count(district => district.name == name) > 1
+    :repeated_district(name) => districts.count(district => is_same_name(district.name, name)) > 1
     :repeated_levy(home, name) => any district in districts {
-      district.name == home and district.levies.count(levy => levy.name == name) > 1
+      district.name == home and district.levies.count(levy => is_same_name(levy.name, name)) > 1
     }
-    :repeated_exemption(name) => exemptions.count(exemption => exemption.name == name) > 1
+    :repeated_exemption(name) =>
+      exemptions.count(exemption => is_same_name(exemption.name, name)) > 1
     :unknown_proposal_district(name) => not has_district(districts, name)
     :unknown_exempt_district(name, district) => not has_district(districts, district)
       and any exemption in exemptions {

@@ -11,7 +11,9 @@ import ./bills {
 }
 import ./ceiling { billed_units, requested_units }
 import ./exemptions { Exemption, Target }
-import ./names { NameError, are_distinct_exemptions, has_district, has_no_repeats, has_target }
+import ./names {
+  NameError, are_distinct_exemptions, has_district, has_no_repeats, has_target, is_same_name,
+}
 import ./units { Amount, Usd }
 
 // A new levy for one of the area's districts.
@@ -138,12 +140,20 @@ spec fn has_valid_names(
   has_no_repeats(districts)
     and are_distinct_exemptions(exemptions)
     and has_district(districts, proposal.district)
-    and not has_target(districts, target_of(proposal))
+    and is_new(proposal, districts)
     and every exemption in exemptions {
       every target in exemption.covers {
         has_target(districts, target) or target == target_of(proposal)
       }
     }
+}
+
+spec fn is_new(proposal: Proposal, districts: [District]) -> Bool {
+  every district in districts {
+    if district.name == proposal.district {
+      every levy in district.levies { not is_same_name(levy.name, proposal.levy.name) }
+    }
+  }
 }
 
 spec fn target_of(proposal: Proposal) -> Target {
