@@ -19,7 +19,7 @@ SPEC.md names no state, and states differ. These are the choices made here.
 8. No exemption is counted twice or lost because a name is repeated or unknown. Such a question is refused, and every other is answered, unless its totals are too large to hold.
 
 ## Other rules
-- Names are compared exactly, so "County" and "county" are different districts.
+- A name is repeated even if the two differ in case, in spaces at their ends or in how an accent is encoded, so "County" and "county " can't both be listed. An exemption or a proposal has to spell a district or a levy exactly as it's listed.
 - A last assessment of 0 is taken at its word, so a cap holds the assessment at 0. A property with no earlier assessment leaves it out.
 - An exemption whose `covers` is empty is accepted, and takes nothing off. One that covers the same levy twice is taken once.
 - `calculate` knows of no proposal, so it refuses an exemption that names a levy which is only proposed.

@@ -36,11 +36,11 @@ pub fn check(districts: [District], exemptions: [Exemption]) {
   var seen = Set<Text>()
   for at, exemption in exemptions {
     invariant are_valid(districts, exemptions[..at])
-    invariant every name: Text {
-      seen.has(name) == (exemptions[..at].count(earlier => earlier.name == name) > 0)
+    invariant every key: Text {
+      seen.has(key) == (exemptions[..at].count(earlier => name_key(earlier.name) == key) > 0)
     }
 
-    if not seen.add(exemption.name) { fail NameError.repeated_exemption(exemption.name) }
+    if not seen.add(name_key(exemption.name)) { fail NameError.repeated_exemption(exemption.name) }
     for target in exemption.covers {
       levies = levies_by_district.get(target.district)
         else fail NameError.unknown_exempt_district(exemption.name, target.district)
@@ -56,23 +56,39 @@ fn index_levies(districts: [District]) -> Map<Text, Set<Text>> {
   claim if succeeds { is_index_of(result, districts) }
   claim if fails NameError(error) { is_true_of(error, districts, []) }
 
-  var index = Map<Text, Set<Text>>()
+  var index = Map<Text, Set<Text>>(), seen = Set<Text>()
   for at, district in districts {
     invariant has_no_repeats(districts[..at]), is_index_of(index, districts[..at])
-
-    if index.has(district.name) { fail NameError.repeated_district(district.name) }
-    var levies = Set<Text>()
-    for done, levy in district.levies {
-      invariant are_distinct_levies(district.levies[..done]),
-        are_names_of(levies, district.levies[..done])
-
-      if not levies.add(levy.name) { fail NameError.repeated_levy(district.name, levy.name) }
+    invariant every key: Text {
+      seen.has(key) == (districts[..at].count(earlier => name_key(earlier.name) == key) > 0)
     }
 
-    index[district.name] = levies
+    if not seen.add(name_key(district.name)) { fail NameError.repeated_district(district.name) }
+    index[district.name] = levy_names(district)
   }
 
   index
+}
+
+fn levy_names(district: District) -> Set<Text> {
+  claim succeeds == are_distinct_levies(district.levies)
+  claim if succeeds { are_names_of(result, district.levies) }
+  claim if fails NameError(error) {
+    error is :repeated_levy(_, _) and is_true_of(error, [district], [])
+  }
+
+  var names = Set<Text>(), seen = Set<Text>()
+  for at, levy in district.levies {
+    invariant are_distinct_levies(district.levies[..at]), are_names_of(names, district.levies[..at])
+    invariant every key: Text {
+      seen.has(key) == (district.levies[..at].count(earlier => name_key(earlier.name) == key) > 0)
+    }
+
+    if not seen.add(name_key(levy.name)) { fail NameError.repeated_levy(district.name, levy.name) }
+    names.add(levy.name)
+  }
+
+  names
 }
 
 // Nothing is listed twice, and all that the exemptions cover is there.
