@@ -37,3 +37,10 @@ test "limits that the area doesn't have aren't mentioned" {
 test "a name can't break the table or control the terminal" {
   expect report_for(house(), town(), outside("a\n\u{1b}b", 1)).contains("  a\u{fffd}\u{fffd}b ")
 }
+
+test "one long name doesn't lengthen every row" {
+  name = "x".repeat(10_000)
+  report = report_for(house(), town(), outside(name, 1))
+  expect report.contains(name)
+  expect report.size < name.size + 2_000
+}
