@@ -1,4 +1,4 @@
-import levy_bill { Exemption, Levy, Proposal, Target }
+import levy_bill { District, Exemption, Levy, Proposal, Target }
 import ../samples { house, limited, outside, town }
 
 fn report_for(property: Property, area: TaxArea, levy: Levy) -> Text {
@@ -43,4 +43,15 @@ test "one long name doesn't lengthen every row" {
   report = report_for(house(), town(), outside(name, 1))
   expect report.contains(name)
   expect report.size < name.size + 2_000
+}
+
+// A control character has no width until it's replaced, and some characters take two columns.
+test "whatever a name holds, only its own lines can be long" (drawn: Text, times: u8) {
+  name = "A" + each(drawn, "x", "x ", "\n", "\u{1b}", "消").repeat(times)
+  var area = town()
+  area.districts.push(District { name, levies: [limited(name, 1)] })
+  report = report_for(house(), area, outside(name, 1))
+
+  // A district is named three times, a levy twice and the proposal once.
+  expect report.lines().count(line => unicode.display_width(line) > 200) <= 6
 }
