@@ -23,3 +23,4 @@ SPEC.md names no state, and states differ. These are the choices made here.
 - A last assessment of 0 is taken at its word, so a cap holds the assessment at 0. A property with no earlier assessment leaves it out.
 - An exemption whose `covers` is empty is accepted, and takes nothing off. One that covers the same levy twice is taken once.
 - `calculate` knows of no proposal, so it refuses an exemption that names a levy which is only proposed.
+- In the report, a name that takes more than 60 characters gets a line to itself, above its figures.

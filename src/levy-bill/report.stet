@@ -2,6 +2,13 @@
 import levy_bill { Bill, Comparison, Line, Mills, Property, TaxArea, Usd }
 import unicode
 
+// A longer name gets a line to itself, or every row of its table would be padded to match it.
+const max_name_chars = 60
+
+data Row { name: Text, figures: List<Text> }
+
+fn Row.new(name: Str, take figures: List<Text>) -> Row { Row { name, figures } }
+
 pub fn render(property: Property, area: TaxArea, comparison: Comparison) -> Text {
   [
     assessment(property, comparison.without_proposal),
@@ -23,25 +30,23 @@ fn assessment(property: Property, bill: Bill) -> Text {
 }
 
 fn itemize(bill: Bill, area: TaxArea) -> Text {
-  var rows: List<List<Text>> = [["District and levy", "Taxable", "Mills", "Tax"]]
+  var rows: List<Row> = [Row("District and levy", ["Taxable", "Mills", "Tax"])]
   for district in bill.districts {
-    rows.push([district.name, dollars(district.taxable), "", dollars(district.total)])
+    rows.push(Row(district.name, [dollars(district.taxable), "", dollars(district.total)]))
     for line in district.lines { rows.push(line_row(line)) }
   }
 
-  rows.push(["Total", "", "", dollars(bill.total)])
-  unicode.format_table(rows, [:left, :right, :right, :right, :left]) + ceiling_note(bill, area)
+  rows.push(Row("Total", ["", "", dollars(bill.total)]))
+  lay_out(rows, [:left, :right, :right, :right, :left]) + ceiling_note(bill, area)
 }
 
-fn line_row(line: Line) -> List<Text> {
-  var row: List<Text> = [
-    "  {line.levy.name}",
-    dollars(line.taxable),
-    mills(line.billed_rate),
-    dollars(line.tax),
-  ]
-  if line.billed_rate < line.levy.rate { row.push("reduced from {mills(line.levy.rate)} mills") }
-  row
+fn line_row(line: Line) -> Row {
+  var figures: List<Text> = [dollars(line.taxable), mills(line.billed_rate), dollars(line.tax)]
+  if line.billed_rate < line.levy.rate {
+    figures.push("reduced from {mills(line.levy.rate)} mills")
+  }
+
+  Row("  {line.levy.name}", figures)
 }
 
 fn ceiling_note(bill: Bill, area: TaxArea) -> Text {
@@ -50,10 +55,29 @@ fn ceiling_note(bill: Bill, area: TaxArea) -> Text {
 }
 
 fn changes(comparison: Comparison) -> Text {
-  var rows = List<List<Text>>()
-  for change in comparison.changes { rows.push([change.district, signed_dollars(change.amount)]) }
-  rows.push(["Total", signed_dollars(comparison.cost)])
-  unicode.format_table(rows, [:left, :right])
+  var rows = comparison.changes.map(change => Row(change.district, [signed_dollars(change.amount)]))
+  rows.push(Row("Total", [signed_dollars(comparison.cost)]))
+  lay_out(rows, [:left, :right])
+}
+
+fn lay_out(rows: [Row], alignments: [unicode.Align]) -> Text {
+  var output = ""
+  for at, line in unicode.format_table(rows.map(row => row.cells()), alignments).lines() {
+    row = rows.get(at) else panic("a table has one line for each row")
+
+    // A table of one cell, so that control characters are replaced here too.
+    if row.has_long_name() { output.add(unicode.format_table([[row.name]], [])) }
+    output.add("{line}\n")
+  }
+
+  output
+}
+
+fn Row.has_long_name(self) -> Bool { @name.char_count() > max_name_chars }
+
+fn Row.cells(self) -> List<Text> {
+  name: Text = if @has_long_name() { "" } else { @name }
+  [name] + @figures
 }
 
 fn conclusion(comparison: Comparison) -> Text {

@@ -36,6 +36,18 @@ test "limits that the area doesn't have aren't mentioned" {
 
 test "a name can't break the table or control the terminal" {
   expect report_for(house(), town(), outside("a\n\u{1b}b", 1)).contains("  a\u{fffd}\u{fffd}b ")
+  expect report_for(house(), town(), outside("a\n\u{1b}b".repeat(20), 1))
+    .contains("  " + "a\u{fffd}\u{fffd}b".repeat(20) + "\n")
+}
+
+test "a long name is printed whole, above its figures" {
+  name = "Proposition 1: Replacement Educational Programs and Operations Levy"
+  expect report_for(house(), town(), outside(name, 1)).contains("""
+      Bond             $206,000.00   1.25    $257.50
+      {name}
+                       $206,000.00      1    $206.00
+    Total                                  $2,212.50
+    """)
 }
 
 test "one long name doesn't lengthen every row" {
