@@ -73,9 +73,7 @@ fn index_levies(districts: [District]) -> Map<Text, Set<Text>> {
 fn levy_names(district: District) -> Set<Text> {
   claim succeeds == are_distinct_levies(district.levies)
   claim if succeeds { are_names_of(result, district.levies) }
-  claim if fails NameError(error) {
-    error is :repeated_levy(_, _) and is_true_of(error, [district], [])
-  }
+  claim if fails NameError(error) { is_true_of(error, [district], []) }
 
   var names = Set<Text>(), seen = Set<Text>()
   for at, levy in district.levies {
@@ -138,7 +136,8 @@ pub spec fn has_levy(levies: [Levy], name: Str) -> Bool {
   any levy in levies { levy.name == name }
 }
 
-// The mistake that an error describes is really there.
+// The mistake that an error describes is really there. These lists hold no proposal, so an error
+// that blames one is never true of them.
 pub spec fn is_true_of(error: NameError, districts: [District], exemptions: [Exemption]) -> Bool {
   match error {
     :repeated_district(name) => districts.count(district => is_same_name(district.name, name)) > 1
@@ -147,7 +146,7 @@ pub spec fn is_true_of(error: NameError, districts: [District], exemptions: [Exe
     }
     :repeated_exemption(name) =>
       exemptions.count(exemption => is_same_name(exemption.name, name)) > 1
-    :unknown_proposal_district(name) => not has_district(districts, name)
+    :unknown_proposal_district(_) => false
     :unknown_exempt_district(name, district) => not has_district(districts, district)
       and any exemption in exemptions {
         exemption.name == name and any target in exemption.covers { target.district == district }
