@@ -21,6 +21,14 @@ pub type Share = Percent where 0 <= it <= 100
 // 100%, in a Percent's units.
 pub const whole_in_percent_units = 1_000_000
 
+// The other claims count in these types' smallest units. Without this one they would all still hold
+// if a type gained a decimal place, though the bills would be wrong.
+pub proof fn units_are_as_counted(dollars: Usd, rate: Mills, percent: Percent) {
+  claim (dollars == 1) == (dollars.units == 100)
+  claim (rate == 1_000) == (rate.units == 1_000_000_000)
+  claim (percent == 100) == (percent.units == 1_000_000)
+}
+
 // A total of taxes or of rates is too large for its type to hold.
 pub data TooLarge {}
 
