@@ -18,7 +18,7 @@ type PlainRelief = cents(Cents) | part(PerMillion)
 // An exemption covers some whole districts, and the levies at some positions.
 data PlainExemption { relief: PlainRelief, places: List<Place>, positions: List<u8> }
 
-data World {
+pub data World {
   value: Cents,
   last: Cents?,
   cap: PerMillion?,
@@ -68,7 +68,7 @@ fn PlainLevy.levy(self, position: Int) -> Levy {
   Levy { name: "{position}", rate: Mills.units(@rate), is_under_ceiling: @is_limited }
 }
 
-fn World.area(self) -> TaxArea {
+pub fn World.area(self) -> TaxArea {
   var area = TaxArea {
     districts: Place.all.map(place => District { name: place.name, levies: [] }),
   }
@@ -82,7 +82,7 @@ fn World.area(self) -> TaxArea {
   area
 }
 
-fn World.property(self) -> Property {
+pub fn World.property(self) -> Property {
   var property = Property { market_value: Usd.units(@value) }
   if @last is some(last) { property.last_assessment = Usd.units(last) }
   for number, exemption in @exemptions {
@@ -104,7 +104,7 @@ fn World.property(self) -> Property {
   property
 }
 
-fn World.proposal(self) -> Proposal {
+pub fn World.proposal(self) -> Proposal {
   Proposal { district: @proposed.place.name, levy: @proposed.levy(@levies.size) }
 }
 

@@ -1,4 +1,5 @@
 import levy_bill { District, Exemption, Levy, Proposal, Target }
+import ../model { World }
 import ../samples { house, limited, outside, town }
 
 fn report_for(property: Property, area: TaxArea, levy: Levy) -> Text {
@@ -32,6 +33,65 @@ test "limits that the area doesn't have aren't mentioned" {
   report = report_for(house(), TaxArea { districts: town().districts }, limited("Technology", 3))
   expect report.contains("Assessed at $300,000.00\n")
   expect not report.contains("ceiling")
+}
+
+test "the cap isn't credited for a value that fell" {
+  report = report_for(Property { ..house(), market_value: 150_000 }, town(), outside("New gym", 1))
+  expect report.starts_with("Market value $150,000.00\nAssessed at $150,000.00\n")
+}
+
+// Reads a figure such as "-$1,200.50" or "2.4" back, as a count of its smallest unit.
+fn read_units(figure: Str, places: Size) -> Int? {
+  plain = figure.replace("$", "").replace(",", "")
+  (whole, fraction) = plain.cut('.')
+  "{whole}{(fraction else "").pad_end(places, '0')}".to_int()
+}
+
+fn next_words(edit rows: List<Str>) -> List<Text> { rows.remove(0).words().map(word => "{word}") }
+
+fn expect_bill(section: Str, bill: Bill) {
+  var rows = section.lines()
+  rows.remove_range(0, 2)  // the title and the headings
+  for district in bill.districts {
+    expect next_words(edit rows) is [name, taxable, total]
+      and name == district.name
+      and read_units(taxable, 2) == district.taxable.units
+      and read_units(total, 2) == district.total.units
+
+    for line in district.lines {
+      words = next_words(edit rows)
+      expect words[0] == line.levy.name
+      expect read_units(words[1], 2) == line.taxable.units
+      expect read_units(words[2], 6) == line.billed_rate.units
+      expect read_units(words[3], 2) == line.tax.units
+      if line.billed_rate == line.levy.rate {
+        expect words.size == 4
+      } else {
+        expect words[4..] is ["reduced", "from", asked, "mills"]
+          and read_units(asked, 6) == line.levy.rate.units
+      }
+    }
+  }
+
+  expect next_words(edit rows) is ["Total", total] and read_units(total, 2) == bill.total.units
+}
+
+test "the tables read back as the comparison" (world: World) {
+  comparison = levy_bill.compare(world.property(), world.area(), world.proposal())
+  report = render(world.property(), world.area(), comparison)
+  sections = report.split_text("\n\n").list()
+  expect_bill(sections[1], comparison.without_proposal)
+  expect_bill(sections[2], comparison.with_proposal)
+
+  var rows = sections[3].lines()
+  expect rows.remove(0) == "Change by district"
+  for change in comparison.changes {
+    expect next_words(edit rows) is [name, amount]
+      and name == change.district
+      and read_units(amount, 2) == change.amount.units
+  }
+
+  expect next_words(edit rows) is ["Total", cost] and read_units(cost, 2) == comparison.cost.units
 }
 
 test "a name can't break the table or control the terminal" {
