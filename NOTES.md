@@ -6,7 +6,7 @@ SPEC.md names no state, and states differ. These are the choices made here.
 1. **Is the ceiling on rates or on dollars?** It's one ceiling on the sum of the rates, and it takes no account of exemptions. So a levy that an owner is exempt from still uses up room under the ceiling, and a proposal can *lower* that owner's bill. The cost is then negative.
 2. **Which way is a tax rounded?** Down to the cent. Rounding to the nearest cent would break the ceiling in dollars: three equal levies under 10 mills on $200,000 would come to $2,000.01. A county that rounds to the nearest cent may bill a cent more for each levy.
 3. **Is a taxable value a district's or a levy's?** SPEC.md gives one to each district, but has exemptions cover levies. So a district has one, after the exemptions that cover all of it, and each levy has its own, which is lower if an exemption names just that levy.
-4. **Can a proposal replace a levy?** No, it adds one. For a renewal, leave the expiring levy out of the districts. For an increase, propose the difference.
+4. **Can a proposal replace a levy?** No, it adds one. For a renewal, leave the expiring levy out of the districts. For an increase, propose the difference under a new name, and add that name to each exemption that names the old levy.
 
 ## Rules that must always hold
 1. My assessment never grows by more than the cap, and is never above what my property is worth.

@@ -31,7 +31,7 @@ Start from a copy of [the example](examples/maple-street.json). Dollars have up 
 | `area.assessment_cap` | Optional. The percentage by which an assessment may grow in a year. |
 | `area.rate_ceiling` | Optional. The most that the levies under the ceiling may charge together. |
 | `area.districts` | Each has a `name` and `levies`. A levy has a `name`, a `rate` and `is_under_ceiling`. |
-| `proposal` | A new `levy`, and the `district` that asks for it. |
+| `proposal` | A new `levy`, and the `district` that asks for it. To raise a levy, propose the difference under a new name, and add that name to the `covers` of each exemption that names the old levy. |
 
 Unknown fields, repeated names and names that match nothing are refused.
 

@@ -39,6 +39,18 @@ test "a district's exemption covers its proposal too" {
   expect compare(house(), town(), proposal).amounts() == [180, 0, 0]
 }
 
+test "an increase is exempt only if the old levy's exemption names it too" {
+  increase = for_schools(limited("Operating increase", 0.5))
+  expect compare(house(), town(), increase).cost == 103
+
+  var property = house(), raised = town()
+  property.exemptions[0].covers.push(Target { district: "Schools", levy: "Operating increase" })
+  raised.districts[2].levies[0].rate = 5.5
+  comparison = compare(property, town(), increase)
+  expect comparison.cost == 90
+  expect comparison.with_proposal.total == bills.calculate(house(), raised).total
+}
+
 test "a district's first levy can be proposed" {
   area = TaxArea { districts: [District { name: "Schools", levies: [] }] }
   property = Property { market_value: 100_000 }
