@@ -41,7 +41,7 @@ Here is [the example's](examples/maple-street.answer.json). Every field is alway
 | Field | Meaning |
 |-|-|
 | `without_proposal`, `with_proposal` | The two bills. Each has `assessed`, `districts`, a `total`, and the `requested_rate` that the levies under the ceiling ask for together. |
-| a bill's `districts` | Each has a `name`, `lines`, a `total`, and what's `taxable` after the exemptions that cover all of it. |
+| a bill's `districts` | Each has a `name`, `lines`, a `total`, and what's `taxable` after the exemptions that name the whole district. |
 | a district's `lines` | Each has the `levy` as it was given, its own `taxable` value, its `billed_rate` and its `tax`. The proposed levy comes last. |
 | `changes` | For each `district`, the `amount` that it gains. A loss is negative. |
 | `proposed_tax` | What the proposed levy itself charges. |
@@ -53,7 +53,7 @@ Here is [the example's](examples/maple-street.answer.json). Every field is alway
 3. If the rates under the ceiling add up to more than it, each is multiplied by the ceiling over their sum.
 4. Each tax is the taxable value times the billed rate.
 
-Every step rounds in the owner's favor, to a cent or a millionth of a mill. So where the ceiling is already full, a proposal can move a bill by a few cents either way through rounding alone. [NOTES.md](NOTES.md) has the choices to check against your state's law.
+Every step rounds in the owner's favor, to a cent or a millionth of a mill. So where the ceiling is already full, a proposal can move a bill either way through rounding alone. For each levy, that's up to a cent, and another for each $10 million of taxable value. [NOTES.md](NOTES.md) has the choices to check against your state's law.
 
 ## Using the library
 Add it to your project, where DIR is this folder and `civic` is any scope that you choose:
@@ -91,17 +91,18 @@ These are proved of `compare` and `calculate`, for every input.
 - A proposal never raises another levy's tax, and never costs more than its own. It changes another levy only if both are under the ceiling.
 
 **What's answered and what's refused**
-- You get a `NameError` exactly when two districts, two exemptions or two of a district's levies share a name, or when an exemption or the proposal names something that isn't there. The proposed levy counts as one of its district's. The mistake that the error describes is really in the input.
+- You get a `NameError` exactly when two districts, two exemptions or two of a district's levies share a name, or when an exemption or the proposal names something that isn't there. The proposed levy counts as one of its district's. Names are shared if Stet's `unicode.name_key` gives them the same key. The mistake that the error describes is really in the input.
 - Anything else is answered, unless a bill's total passes about $92 quadrillion, or the rates under the ceiling about 9 trillion mills. Neither can happen if all the rates, with the proposal's, come to at most 1,000 mills.
 - Both calls finish, and neither crashes unless memory runs out.
 
-The proofs begin with the values that the library is given, and stop at those that it returns. They know an exemption only by its name, so one that's entered under two names counts twice.
+The proofs begin with the values that the library is given, and stop at those that it returns. They know an exemption only by its name, so one that's entered under two different names counts twice.
 
 **Checked at run time:** that no number in the input is negative, and that an exemption is at most 100%. The command refuses such input. In your own code, making such a value panics.
 
 **Only tested:**
 - Reading JSON, the fields of `--json`, the report, the wording of the refusals, and each exit code.
+- That such a key ignores case, spaces at the ends and how an accent is encoded.
 - That the order of the input changes no amount.
 - That another project can add the library and run the example above.
 
-Both bills are also compared with a separate plain model on generated inputs, and a script runs 10,000 districts through the command.
+Both bills are also compared with a separate plain model on generated inputs, and a script runs 10,000 districts through the command. The time grows with the number of levies times the number of things that the exemptions cover, and 10,000 of each take about a second. So limit the size of a question that comes from a stranger.

@@ -14,6 +14,13 @@ test "each district taxes its own part of the capped assessment" {
   expect bill.total == 2_006.50
 }
 
+test "naming a district's only levy doesn't lower the district's own taxable value" {
+  var property = house()
+  property.exemptions[0].covers[0].levy = "General"
+  county = calculate(property, town()).districts[0]
+  expect county.taxable == 206_000 and county.lines[0].taxable == 180_000
+}
+
 test "a lower ceiling reduces every district's rates, but not the bond's" {
   bill = calculate(house(), TaxArea { ..town(), rate_ceiling: 7.6 })
   lines = bill.districts.flat_map(district => district.lines)

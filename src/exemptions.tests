@@ -24,6 +24,11 @@ test "exemptions add up, in either order" {
   expect taxable_value(200_000, [percent, dollars], "Schools", none) == 155_000
 }
 
+test "percentages add up, and don't compound" {
+  half = off_schools(:percent(50))
+  expect taxable_value(200_000, [half, half], "Schools", none) == 0
+}
+
 test "an exemption that names a levy twice is taken once" {
   var exemption = off_schools(:dollars(25_000))
   exemption.covers.push(Target { district: "Schools", levy: "Bond" })

@@ -34,6 +34,14 @@ test "an owner who is exempt from the proposal can pay less with it" {
   expect comparison.proposed_tax == 0 and comparison.cost == -349.80
 }
 
+test "under a full ceiling, rounding alone can lower a bill" {
+  schools = District { name: "Schools", levies: [limited("A", 5), limited("B", 5)] }
+  area = TaxArea { districts: [schools], rate_ceiling: 10 }
+  proposal = for_schools(limited("C", 5))
+  expect compare(Property { market_value: 300_000 }, area, proposal).cost == -0.03
+  expect compare(Property { market_value: 1_000_000_000 }, area, proposal).cost == -1
+}
+
 test "a district's exemption covers its proposal too" {
   proposal = Proposal { district: "County", levy: outside("Library", 1) }
   expect compare(house(), town(), proposal).amounts() == [180, 0, 0]
