@@ -2,6 +2,10 @@ import ./src/samples { house, town }
 
 test "a single bill" { expect calculate(house(), town()).total == 2_006.50 }
 
+test "a single bill for a new house" {
+  expect calculate(Property { ..house(), last_assessment: 0 }, town()).total == 3_017
+}
+
 test "a single bill can't count an exemption twice" {
   property = Property { ..house(), exemptions: house().exemptions + house().exemptions }
   expect calculate(property, town()) fails :repeated_exemption("Homestead")

@@ -16,7 +16,11 @@ test "nothing limits it without both a cap and an earlier assessment" {
 
 test "the allowance is rounded down" { expect assessed_value(200, 100.33, 3) == 103.33 }
 
-test "an earlier assessment of zero can't grow" { expect assessed_value(300_000, 0, 3) == 0 }
+test "an earlier assessment of zero means that there was none" {
+  expect assessed_value(300_000, 0, 3) == 300_000
+  expect assessed_value(300_000, 0, 0) == 300_000
+  expect assessed_value(300_000, 0.01, 3) == 0.01
+}
 
 test "an allowance too large to hold limits nothing" {
   most = Usd.units(Int.max_value())

@@ -25,6 +25,25 @@ test "the example's JSON" with scenarios {
   })
 }
 
+test "a last assessment of 0 is answered as if it were left out" {
+  zero = example.replace("200000", "0")
+  left_out = example.replace(`"last_assessment": 200000,`, "")
+  said = answer(zero, false)
+  expect said.lines()[1] == "Assessed at $300,000.00"
+  expect said == answer(left_out, false)
+  expect answer(zero, true) == answer(left_out, true)
+
+  comparison = json.decode_strict<Comparison>(answer(zero, true))
+  expect comparison.without_proposal.total == 3_017 and comparison.with_proposal.total == 3_208.60
+  expect comparison.proposed_tax == 720 and comparison.cost == 191.60
+}
+
+test "a last assessment of a cent is taken at its word" {
+  said = answer(example.replace("200000", "0.01"), false)
+  expect said.lines()[1] == "Assessed at $0.01, held down by the assessment cap"
+  expect said.ends_with("Total    $0.00\n\nThe proposal wouldn't change this year's bill.\n")
+}
+
 test "JSON keeps a negative cost and an awkward name" {
   question = `
     {
