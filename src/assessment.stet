@@ -6,11 +6,14 @@ import ./units { Amount, Growth, Usd, whole_in_percent_units }
 pub fn assessed_value(market_value: Amount, last_assessment: Amount?, cap: Growth?) -> Amount {
   // Nobody is assessed on more than their property is worth.
   claim result <= market_value
-  claim if last_assessment is none or cap is none { result == market_value }
-  claim if last_assessment is some(last) and cap is some(growth) {
+  claim if last_assessment is none or last_assessment == 0 or cap is none { result == market_value }
+  claim if last_assessment is some(last) and last > 0 and cap is some(growth) {
     is_within_cap(result.units, last, growth)
       and (result == market_value or not is_within_cap(result.units + 1, last, growth))
   }
+
+  // A property that's worth something is never assessed at nothing, which would make any levy free.
+  claim if market_value > 0 { result > 0 }
 
   last = last_assessment else return market_value
   growth = cap else return market_value

@@ -125,6 +125,15 @@ pub proof fn exemption_does_no_harm(property: Property, exempt: Property, at: In
   }
 }
 
+// A last assessment of 0 gives the same bill as none, or the same refusal.
+pub proof fn zero_is_billed_as_none(zero: Property, blank: Property, area: TaxArea) {
+  require zero.last_assessment == 0, blank == Property { ..zero, last_assessment: none }
+  claim (calculate(zero, area) succeeds) == (calculate(blank, area) succeeds)
+  claim if calculate(zero, area) returns one and calculate(blank, area) returns other {
+    one == other
+  }
+}
+
 fn Basis.bill_district(self, district: District) -> DistrictBill {
   claim if succeeds { is_district_bill_for(result, district, self) }
   claim if succeeds { result.total.units == district_cents(district, self) }

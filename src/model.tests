@@ -37,7 +37,7 @@ fn World.covered_positions(self, exemption: PlainExemption) -> List<Int> {
 // Returns what each place is owed when these levies are in force.
 fn World.owed(self, levies: [PlainLevy]) -> List<Int> {
   var assessed: Int = @value
-  if @last is some(last) and @cap is some(cap) {
+  if @last is some(last) and last != 0 and @cap is some(cap) {
     assessed = min(assessed, last * (1_000_000 + cap) / 1_000_000)
   }
 

@@ -102,6 +102,26 @@ pub fn compare(property: Property, area: TaxArea, proposal: Proposal) -> Compari
   }
 }
 
+// A last assessment of 0 gives the same comparison as none, and is refused only if that is.
+pub proof fn zero_is_compared_as_none(
+  zero: Property,
+  blank: Property,
+  area: TaxArea,
+  proposal: Proposal,
+) {
+  require zero.last_assessment == 0, blank == Property { ..zero, last_assessment: none }
+  claim (compare(zero, area, proposal) succeeds) == (compare(blank, area, proposal) succeeds)
+  claim if compare(zero, area, proposal) returns one
+      and compare(blank, area, proposal) returns other {
+    one == other
+  }
+
+  bills.zero_is_billed_as_none(zero, blank, area)
+  if area.districts.find_where(district => district.name == proposal.district) is some(home) {
+    bills.zero_is_billed_as_none(zero, blank, with_levy(area, home, proposal.levy))
+  }
+}
+
 // Returns the area with one more levy, at the end of the district at `home`.
 fn with_levy(area: TaxArea, home: Int, levy: Levy) -> TaxArea {
   require 0 <= home < area.districts.size
