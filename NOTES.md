@@ -7,12 +7,11 @@ SPEC.md names no state, and states differ. These are the choices made here.
 2. **Which way is a tax rounded?** Down to the cent. Rounding to the nearest cent would break the ceiling in dollars: three equal levies under 10 mills on $200,000 would come to $2,000.01. A county that rounds to the nearest cent may bill a cent more for each levy. Rounding down can also make a new tax look like a saving: a third 5-mill levy under a 10-mill ceiling "would take $0.03 off" the bill on $300,000. Handing out the leftover cents would avoid that, but then a proposal could raise another levy's tax.
 3. **Is a taxable value a district's or a levy's?** SPEC.md gives one to each district, but has exemptions cover levies. So a district has one, after the exemptions that name the whole district, and each levy has its own, which is lower if an exemption names just that levy. The district's isn't lowered even if the exemption names every one of its levies.
 4. **Can a proposal replace a levy?** No, it adds one. For a renewal, leave the expiring levy out of the districts. For an increase, propose the difference under a new name, and add that name to each exemption that names the old levy.
-5. **Does a last assessment of 0 mean that there was none?** No, it's taken at its word, so a cap holds the assessment at 0, and every proposal is free. A property with no earlier assessment leaves it out. The alternatives are to assess it at market value, or to refuse it.
-6. **How do exemptions combine?** They add up, and each percentage is of the whole assessment, so two of 50% leave nothing to tax. Taking each from what's left would leave a quarter. No exemption excludes another, so one that's entered under two different names counts twice.
-7. **Is an exemption that covers nothing a mistake?** One whose `covers` is empty is accepted, and takes nothing off. Refusing it would protect someone who meant "everything".
+5. **How do exemptions combine?** They add up, and each percentage is of the whole assessment, so two of 50% leave nothing to tax. Taking each from what's left would leave a quarter. No exemption excludes another, so one that's entered under two different names counts twice.
+6. **Is an exemption that covers nothing a mistake?** One whose `covers` is empty is accepted, and takes nothing off. Refusing it would protect someone who meant "everything".
 
 ## Rules that must always hold
-1. My assessment never grows by more than the cap, and is never above what my property is worth.
+1. A last assessment of 0 gives me the same answer as none. With any other, my assessment never grows by more than the cap. It's never above what my property is worth.
 2. An exemption reduces only the levies that it covers, and never makes a value negative.
 3. The levies under the ceiling never exceed it together, in rate or in dollars. They're reduced only when they would, and then all in the same proportion.
 4. A levy outside the ceiling is charged at its full rate.

@@ -26,7 +26,7 @@ Start from a copy of [the example](examples/maple-street.json). Dollars have up 
 | Field | Meaning |
 |-|-|
 | `property.market_value` | The value before any cap. Where only a fraction of value is assessed, give that fraction's worth. |
-| `property.last_assessment` | Optional. Leave it out for a new house, or if a sale resets the cap. |
+| `property.last_assessment` | Optional. Leave it out for a new house, or if a sale resets the cap. Exactly 0 means the same as leaving it out, and any amount above 0 is taken at its word. |
 | `property.exemptions` | Optional. Each has a `name`, `takes_off` (`{"dollars": 26000}` or `{"percent": 50}`) and `covers`, a list of `{"district": …}` or `{"district": …, "levy": …}`. It may name the proposed levy, and one that covers a whole district covers that district's proposal too. |
 | `area.assessment_cap` | Optional. The percentage by which an assessment may grow in a year. |
 | `area.rate_ceiling` | Optional. The most that the levies under the ceiling may charge together. |
@@ -48,7 +48,7 @@ Here is [the example's](examples/maple-street.answer.json). Every field is alway
 | `cost` | The change in the whole bill, which can be negative. |
 
 ## How a bill is worked out
-1. The assessment is the market value, or last year's assessment plus the cap if that's less.
+1. The assessment is the market value, or last year's assessment plus the cap if that's less. With no cap or no last assessment, it's the market value.
 2. A levy's taxable value is the assessment less the exemptions that cover it, and at least 0. A percentage is of the whole assessment.
 3. If the rates under the ceiling add up to more than it, each is multiplied by the ceiling over their sum.
 4. Each tax is the taxable value times the billed rate.
@@ -81,7 +81,8 @@ fn main() {
 These are proved of `compare` and `calculate`, for every input.
 
 **The bill**
-- An assessment is the largest amount that's within both the cap and the market value.
+- An assessment is the largest amount that's within both the cap and the market value. A property that's worth something is never assessed at 0.
+- The cap doesn't apply with no last assessment. One of 0 gives the same bills and cost as none, and either both are answered or both are refused.
 - An exemption reduces only the levies that it covers, and never makes a value negative. One more exemption never raises a tax.
 - The levies under the ceiling never exceed it together, either in rate or in dollars on the assessment. They're reduced only if they would, and then in proportion. Their rates then fall short of the ceiling by at most a millionth of a mill for each levy on the bill. Those outside it keep their full rates.
 - Each tax is its taxable value times its billed rate, rounded down. The taxes add up to their district's amount, and the districts' amounts to the bill, exactly.

@@ -2,7 +2,8 @@
 import ./units { Amount, Growth, Usd, whole_in_percent_units }
 
 // Returns this year's assessment: the market value, or last year's assessment plus the cap if
-// that's less. With no cap or no earlier assessment, it's the market value.
+// that's less. With no cap or no earlier assessment, it's the market value. An earlier assessment
+// of 0 means that there was none.
 pub fn assessed_value(market_value: Amount, last_assessment: Amount?, cap: Growth?) -> Amount {
   // Nobody is assessed on more than their property is worth.
   claim result <= market_value
@@ -17,7 +18,7 @@ pub fn assessed_value(market_value: Amount, last_assessment: Amount?, cap: Growt
 
   last = last_assessment else return market_value
   growth = cap else return market_value
-  if market_value <= last { return market_value }
+  if last == 0 or market_value <= last { return market_value }
 
   // An allowance that's too large to hold is more than any value could have risen.
   allowance =
