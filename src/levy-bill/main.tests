@@ -113,6 +113,16 @@ test "a mistake in the input is explained, and no bill is printed" with scenario
   })
 }
 
+test "an exemption that covers nothing is refused, whatever it takes off" with scenarios {
+  covers = `[{ "district": "County" }, { "district": "Schools", "levy": "Operating" }]`
+  input = example.replace(covers, "[]").replace("26000", each("26000", "0"))
+  arguments = each("", "--json")
+  stderr = "levy-bill: the exemption \"Homestead\" covers nothing\n"
+  with_tool(() => {
+    expect run_command(arguments, input: input) == CommandResult { exit_code: 1, stderr }
+  })
+}
+
 // Each of these would give a plausible but wrong bill if it were accepted.
 test "input that could be misread is refused" {
   (right, wrong, message) = each(
