@@ -61,6 +61,13 @@ pub fn calculate(property: Property, area: TaxArea) -> Bill fails NameError | To
   claim if fails NameError(error) { names.is_true_of(error, area.districts, property.exemptions) }
   claim terminates
 
+  // No exemption is lost: each names a district or a levy that's there.
+  claim if succeeds {
+    every exemption in property.exemptions {
+      any target in exemption.covers { names.has_target(area.districts, target) }
+    }
+  }
+
   names.check(area.districts, property.exemptions)
   bills.calculate(property, area)
 }

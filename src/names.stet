@@ -89,12 +89,13 @@ fn levy_names(district: District) -> Set<Text> {
   names
 }
 
-// Nothing is listed twice, and all that the exemptions cover is there.
+// Nothing is listed twice, each exemption covers something, and all that it covers is there.
 pub spec fn are_valid(districts: [District], exemptions: [Exemption]) -> Bool {
   has_no_repeats(districts)
     and are_distinct_exemptions(exemptions)
     and every exemption in exemptions {
-      every target in exemption.covers { has_target(districts, target) }
+      exemption.covers.size > 0
+        and every target in exemption.covers { has_target(districts, target) }
     }
 }
 

@@ -60,8 +60,17 @@ pub fn compare(property: Property, area: TaxArea, proposal: Proposal) -> Compari
 
   claim if succeeds { result.cost <= result.proposed_tax }
 
-  // A repeated or unknown name is always refused, for a reason that's true. Any other question is
-  // answered, unless one of its bills can't be held.
+  // No exemption is lost: each names a district or a levy that's there or is proposed.
+  claim if succeeds {
+    every exemption in property.exemptions {
+      any target in exemption.covers {
+        has_target(area.districts, target) or target == target_of(proposal)
+      }
+    }
+  }
+
+  // A repeated, unknown or missing name is always refused, for a reason that's true. Any other
+  // question is answered, unless one of its bills can't be held.
   claim (fails NameError(_)) == not has_valid_names(area.districts, property.exemptions, proposal)
   claim if area.districts.find_where(district => district.name == proposal.district) is some(home) {
     if fails NameError(error) {
@@ -150,8 +159,8 @@ fn changes_between(before: Bill, after: Bill) -> List<Change> {
   changes
 }
 
-// Nothing is listed twice, the proposal is a new levy of a known district, and exemptions cover
-// only what's there or what's proposed.
+// Nothing is listed twice, the proposal is a new levy of a known district, and each exemption
+// covers something, but only what's there or what's proposed.
 spec fn has_valid_names(
   districts: [District],
   exemptions: [Exemption],
@@ -162,7 +171,7 @@ spec fn has_valid_names(
     and has_district(districts, proposal.district)
     and is_new(proposal, districts)
     and every exemption in exemptions {
-      every target in exemption.covers {
+      exemption.covers.size > 0 and every target in exemption.covers {
         has_target(districts, target) or target == target_of(proposal)
       }
     }
