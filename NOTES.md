@@ -8,7 +8,6 @@ SPEC.md names no state, and states differ. These are the choices made here.
 3. **Is a taxable value a district's or a levy's?** SPEC.md gives one to each district, but has exemptions cover levies. So a district has one, after the exemptions that name the whole district, and each levy has its own, which is lower if an exemption names just that levy. The district's isn't lowered even if the exemption names every one of its levies.
 4. **Can a proposal replace a levy?** No, it adds one. For a renewal, leave the expiring levy out of the districts. For an increase, propose the difference under a new name, and add that name to each exemption that names the old levy.
 5. **How do exemptions combine?** They add up, and each percentage is of the whole assessment, so two of 50% leave nothing to tax. Taking each from what's left would leave a quarter. No exemption excludes another, so one that's entered under two different names counts twice.
-6. **Is an exemption that covers nothing a mistake?** One whose `covers` is empty is accepted, and takes nothing off. Refusing it would protect someone who meant "everything".
 
 ## Rules that must always hold
 1. A last assessment of 0 gives me the same answer as none. With any other, my assessment never grows by more than the cap. It's never above what my property is worth.
@@ -18,7 +17,7 @@ SPEC.md names no state, and states differ. These are the choices made here.
 5. The districts' amounts add up to my bill, to the cent.
 6. The cost that I'm shown is the difference between my two bills, and the changes for the districts add up to it.
 7. A proposal never raises what I pay for any other levy.
-8. No exemption is counted twice or lost because a name is repeated or unknown. Such a question is refused, and every other is answered, unless its totals are too large to hold.
+8. No exemption is counted twice or lost because a name is repeated or unknown, or because it covers nothing. Such a question is refused, so each exemption in one that's answered names at least one district or levy that's there or is proposed. Every other question is answered, unless its totals are too large to hold.
 
 ## Other rules
 - A name is repeated even if the two differ in case, in spaces at their ends or in how an accent is encoded, so "County" and "county " can't both be listed. An exemption or a proposal has to spell a district or a levy exactly as it's listed.

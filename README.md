@@ -27,13 +27,13 @@ Start from a copy of [the example](examples/maple-street.json). Dollars have up 
 |-|-|
 | `property.market_value` | The value before any cap. Where only a fraction of value is assessed, give that fraction's worth. |
 | `property.last_assessment` | Optional. Leave it out for a new house, or if a sale resets the cap. Exactly 0 means the same as leaving it out, and any amount above 0 is taken at its word. |
-| `property.exemptions` | Optional. Each has a `name`, `takes_off` (`{"dollars": 26000}` or `{"percent": 50}`) and `covers`, a list of `{"district": …}` or `{"district": …, "levy": …}`. It may name the proposed levy, and one that covers a whole district covers that district's proposal too. |
+| `property.exemptions` | Optional. Each has a `name`, `takes_off` (`{"dollars": 26000}` or `{"percent": 50}`) and `covers`, a list of at least one `{"district": …}` or `{"district": …, "levy": …}`. It may name the proposed levy, and one that covers a whole district covers that district's proposal too. |
 | `area.assessment_cap` | Optional. The percentage by which an assessment may grow in a year. |
 | `area.rate_ceiling` | Optional. The most that the levies under the ceiling may charge together. |
 | `area.districts` | Each has a `name` and `levies`. A levy has a `name`, a `rate` and `is_under_ceiling`. |
 | `proposal` | A new `levy`, and the `district` that asks for it. To raise a levy, propose the difference under a new name, and add that name to the `covers` of each exemption that names the old levy. |
 
-Unknown fields, repeated names and names that match nothing are refused.
+Unknown fields, repeated names, names that match nothing and exemptions that cover nothing are refused.
 
 ## The JSON output
 Here is [the example's](examples/maple-street.answer.json). Every field is always there. Dollars have 2 decimal places, and rates 6.
@@ -92,7 +92,7 @@ These are proved of `compare` and `calculate`, for every input.
 - A proposal never raises another levy's tax, and never costs more than its own. It changes another levy only if both are under the ceiling.
 
 **What's answered and what's refused**
-- You get a `NameError` exactly when two districts, two exemptions or two of a district's levies share a name, or when an exemption or the proposal names something that isn't there. The proposed levy counts as one of its district's. Names are shared if Stet's `unicode.name_key` gives them the same key. The mistake that the error describes is really in the input.
+- You get a `NameError` exactly when two districts, two exemptions or two of a district's levies share a name, when an exemption's `covers` is empty, or when an exemption or the proposal names something that isn't there. The proposed levy counts as one of its district's. Names are shared if Stet's `unicode.name_key` gives them the same key. The mistake that the error describes is really in the input.
 - Anything else is answered, unless a bill's total passes about $92 quadrillion, or the rates under the ceiling about 9 trillion mills. Neither can happen if all the rates, with the proposal's, come to at most 1,000 mills.
 - Both calls finish, and neither crashes unless memory runs out.
 

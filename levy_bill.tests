@@ -1,4 +1,4 @@
-import ./src/samples { house, town }
+import ./src/samples { house, limited, town }
 
 test "a single bill" { expect calculate(house(), town()).total == 2_006.50 }
 
@@ -15,4 +15,13 @@ test "a single bill can't lose an exemption to a misspelled name" {
   var property = house()
   property.exemptions[0].covers[0].district = "county"
   expect calculate(property, town()) fails :unknown_exempt_district("Homestead", "county")
+}
+
+test "both calls refuse an exemption that covers nothing, whatever it takes off" {
+  var property = house()
+  property.exemptions[0].covers = []
+  property.exemptions[0].takes_off = each(Relief.dollars(26_000), :dollars(0), :percent(0))
+  proposal = Proposal { district: "Schools", levy: limited("Technology", 3) }
+  expect compare(property, town(), proposal) fails :exemption_covers_nothing("Homestead")
+  expect calculate(property, town()) fails :exemption_covers_nothing("Homestead")
 }

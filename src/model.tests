@@ -15,8 +15,10 @@ type PerMillion = Int where 0 <= it <= 1_000_000
 data PlainLevy { place: Place, rate: Micromills, is_limited: Bool }
 type PlainRelief = cents(Cents) | part(PerMillion)
 
-// An exemption covers some whole districts, and the levies at some positions.
+// An exemption covers some whole districts, and the levies at some positions. One that covers
+// nothing is refused, and has a test of its own.
 data PlainExemption { relief: PlainRelief, places: List<Place>, positions: List<u8> }
+  where places.size > 0 or positions.size > 0
 
 pub data World {
   value: Cents,
@@ -117,6 +119,16 @@ test "both bills match the model" (world: World) {
   expect cents_owed(comparison.without_proposal) == before
   expect cents_owed(comparison.with_proposal) == after
   expect comparison.cost.units == after.sum() - before.sum()
+}
+
+test "any one exemption that covers nothing is refused by name" (world: World) {
+  area = world.area()
+  proposal = world.proposal()
+  for at in 0..world.exemptions.size {
+    var property = world.property()
+    property.exemptions[at].covers = []
+    expect proposals.compare(property, area, proposal) fails :exemption_covers_nothing("{at}")
+  }
 }
 
 test "the order of districts, levies and exemptions changes no amount" (world: World) {

@@ -1,5 +1,5 @@
 // Refuses names that would make a bill wrong without anyone noticing. What's listed twice would be
-// counted twice, and an exemption with a misspelled target would be lost.
+// counted twice, and an exemption with a misspelled target, or with none, would be lost.
 import unicode { name_key }
 import ./areas { District, Levy }
 import ./exemptions { Exemption, Target }
@@ -11,6 +11,7 @@ pub type NameError =
   | unknown_proposal_district(Text)
   | unknown_exempt_district(exemption: Text, district: Text)
   | unknown_exempt_levy(exemption: Text, district: Text, levy: Text)
+  | exemption_covers_nothing(Text)
 
 pub NameError is Shown {
   fn text(self) -> Text {
@@ -24,6 +25,7 @@ pub NameError is Shown {
         "the exemption \"{exemption}\" covers \"{district}\", which isn't one of the districts"
       :unknown_exempt_levy(exemption, district, levy) =>
         "the exemption \"{exemption}\" covers \"{levy}\", which isn't a levy of \"{district}\""
+      :exemption_covers_nothing(name) => "the exemption \"{name}\" covers nothing"
     }
   }
 }
@@ -41,6 +43,7 @@ pub fn check(districts: [District], exemptions: [Exemption]) {
     }
 
     if not seen.add(name_key(exemption.name)) { fail NameError.repeated_exemption(exemption.name) }
+    if exemption.covers.is_empty() { fail NameError.exemption_covers_nothing(exemption.name) }
     for target in exemption.covers {
       levies = levies_by_district.get(target.district)
         else fail NameError.unknown_exempt_district(exemption.name, target.district)
@@ -156,6 +159,9 @@ pub spec fn is_true_of(error: NameError, districts: [District], exemptions: [Exe
       exemption.name == name and any target in exemption.covers {
         target.district == district and target.levy == levy and not has_target(districts, target)
       }
+    }
+    :exemption_covers_nothing(name) => any exemption in exemptions {
+      exemption.name == name and exemption.covers.size == 0
     }
   }
 }

@@ -55,4 +55,5 @@ test message {
   :unknown_proposal_district("Fire")             => `the proposal is for "Fire", which isn't one of the districts`
   :unknown_exempt_district("Senior", "Fire")     => `the exemption "Senior" covers "Fire", which isn't one of the districts`
   :unknown_exempt_levy("Senior", "Fire", "Bond") => `the exemption "Senior" covers "Bond", which isn't a levy of "Fire"`
+  :exemption_covers_nothing("Senior")            => `the exemption "Senior" covers nothing`
 }

@@ -95,6 +95,9 @@ pub fn compare(property: Property, area: TaxArea, proposal: Proposal) -> Compari
   changed = with_levy(area, home, proposal.levy)
   proof names_carry_over(area, changed, home, property.exemptions, proposal)
   names.check(changed.districts, property.exemptions)
+  prove every exemption in property.exemptions {
+    has_target(area.districts, exemption.covers[0]) or exemption.covers[0] == target_of(proposal)
+  }
 
   proof rates_grow(area.districts, changed.districts, home, proposal.levy)
   before = bills.calculate(property, area)
