@@ -40,6 +40,83 @@ test "the cap isn't credited for a value that fell" {
   expect report.starts_with("Market value $150,000.00\nAssessed at $150,000.00\n")
 }
 
+const rounding_line = "The ceiling is already full, so that change comes only from rounding."
+
+// The levies under the ceiling ask for exactly its 10 mills.
+fn full_town() -> TaxArea {
+  TaxArea {
+    rate_ceiling: 10,
+    districts: [
+      District { name: "County", levies: [limited("General", 5)] },
+      District { name: "Schools", levies: [limited("Operating", 5), outside("Bond", 1)] },
+    ],
+  }
+}
+
+fn plain_house() -> Property { Property { market_value: 300_000 } }
+
+fn house_exempt_from(take target: Target) -> Property {
+  senior = Exemption { name: "Senior", takes_off: :dollars(30_000), covers: [target] }
+  Property { ..plain_house(), exemptions: [senior] }
+}
+
+// Returns the totals of both bills, and of the changes.
+fn totals(report: Str) -> List<Text> {
+  report.lines()
+    .filter(line => line.starts_with("Total "))
+    .map(line => "{line.trim_prefix("Total").trim()}")
+}
+
+test "a saving that comes only from rounding is explained" {
+  plain = report_for(plain_house(), full_town(), limited("Technology", 5))
+  expect totals(plain) == ["$3,300.00", "$3,299.97", "-$0.03"]
+
+  property = house_exempt_from(Target { district: "Schools", levy: "Bond" })
+  exempt = report_for(property, full_town(), limited("Technology", 5))
+  expect totals(exempt) == ["$3,270.00", "$3,269.97", "-$0.03"]
+
+  ending = """
+    The proposal would take $0.03 off this year's bill.
+    {rounding_line}
+    Its own tax is $999.99, but the ceiling reduces other levies to make room for it.
+    """
+  expect plain.ends_with("{ending}\n")
+  expect exempt.ends_with("{ending}\n")
+}
+
+test "a cost that comes only from rounding is explained" {
+  var area = full_town()
+  area.districts[0].levies.push(limited("Roads", 5))
+  report = report_for(plain_house(), area, limited("Technology", 5))
+  expect totals(report) == ["$3,299.97", "$3,300.00", "+$0.03"]
+  expect report.contains("The proposal would add $0.03 to this year's bill.\n{rounding_line}\n")
+}
+
+test "a real saving under a full ceiling isn't blamed on rounding" {
+  property = house_exempt_from(Target { district: "Schools" })
+  report = report_for(property, full_town(), limited("Technology", 5))
+  expect totals(report) == ["$3,120.00", "$3,069.97", "-$50.03"]
+  expect report.contains("would take $50.03 off") and not report.contains("rounding")
+}
+
+test "an exemption from the proposal alone makes a saving real" {
+  property = house_exempt_from(Target { district: "Schools", levy: "Technology" })
+  report = report_for(property, full_town(), limited("Technology", 5))
+  expect report.contains("would take $100.03 off") and not report.contains("rounding")
+}
+
+test "an unchanged bill under a full ceiling isn't blamed on rounding" {
+  report = report_for(plain_house(), full_town(), limited("Technology", 10))
+  expect totals(report) == ["$3,300.00", "$3,300.00", "$0.00"]
+  expect report.contains("wouldn't change this year's bill") and not report.contains("rounding")
+}
+
+test "a ceiling with the least room left isn't called full" {
+  area = TaxArea { ..full_town(), rate_ceiling: 10.000001 }
+  report = report_for(plain_house(), area, limited("Technology", 5))
+  expect report.contains("would take $0.03 off") and not report.contains("rounding")
+}
+
 // Reads a figure such as "-$1,200.50" or "2.4" back, as a count of its smallest unit.
 fn read_units(figure: Str, places: Size) -> Int? {
   plain = figure.replace("$", "").replace(",", "")
