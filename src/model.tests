@@ -36,34 +36,83 @@ fn World.covered_positions(self, exemption: PlainExemption) -> List<Int> {
   exemption.positions.map(position => Int(position) % (@levies.size + 1))
 }
 
-// Returns what each place is owed when these levies are in force.
-fn World.owed(self, levies: [PlainLevy]) -> List<Int> {
+fn asked_by(levies: [PlainLevy]) -> Int {
+  levies.filter(levy => levy.is_limited).sum(levy => Int(levy.rate))
+}
+
+fn World.taxable(self, levy: PlainLevy, position: Int) -> Int {
   var assessed: Int = @value
   if @last is some(last) and last != 0 and @cap is some(cap) {
     assessed = min(assessed, last * (1_000_000 + cap) / 1_000_000)
   }
 
-  asked = levies.filter(levy => levy.is_limited).sum(levy => Int(levy.rate))
-  var owed = List.filled(Place.all.size, 0)
-  for position, levy in levies {
-    var taxable = assessed, rate: Int = levy.rate
-    for exemption in @exemptions {
-      if exemption.places.has(levy.place) or @covered_positions(exemption).has(position) {
-        taxable -= match exemption.relief {
-          :cents(cents) => cents
-          :part(part) => (assessed * part).ceil_div(1_000_000)
-        }
+  var taxable = assessed
+  for exemption in @exemptions {
+    if exemption.places.has(levy.place) or @covered_positions(exemption).has(position) {
+      taxable -= match exemption.relief {
+        :cents(cents) => cents
+        :part(part) => (assessed * part).ceil_div(1_000_000)
       }
     }
+  }
 
+  max(taxable, 0)
+}
+
+// Returns what each place is owed when these levies are in force.
+fn World.owed(self, levies: [PlainLevy]) -> List<Int> {
+  asked = asked_by(levies)
+  var owed = List.filled(Place.all.size, 0)
+  for position, levy in levies {
+    var rate: Int = levy.rate
     if levy.is_limited and @ceiling is some(ceiling) and asked > ceiling {
       rate = rate * ceiling / asked
     }
 
-    owed[Int(levy.place)] += max(taxable, 0) * rate / 1_000_000_000
+    owed[Int(levy.place)] += @taxable(levy, position) * rate / 1_000_000_000
   }
 
   owed
+}
+
+// Returns the bill with no rate or tax rounded, as a numerator and a denominator.
+fn World.unrounded(self, levies: [PlainLevy]) -> (i128, i128) {
+  var limited: i128 = 0, others: i128 = 0
+  for position, levy in levies {
+    tax = @taxable(levy, position) * levy.rate
+    if levy.is_limited { limited += tax } else { others += tax }
+  }
+
+  asked = asked_by(levies)
+  if @ceiling is some(ceiling) and asked > ceiling {
+    return (limited * ceiling + others * asked, asked)
+  }
+
+  (limited + others, 1)
+}
+
+pub fn World.has_equal_unrounded_bills(self) -> Bool {
+  (before, before_parts) = @unrounded(@levies)
+  (after, after_parts) = @unrounded(@all_levies())
+  before * after_parts == after * before_parts
+}
+
+// The proposal joins a ceiling that's already full, where every levy taxes the same value.
+pub fn World.shares_full_ceiling(self) -> Bool {
+  var values = Set<Int>()
+  for position, levy in @all_levies() {
+    if levy.is_limited { values.add(@taxable(levy, position)) }
+  }
+
+  ceiling = @ceiling else return false
+  @proposed.is_limited and asked_by(@levies) >= ceiling and values.size == 1
+}
+
+// Has a test try the drawn ceiling, and ones that are overfull, just full and just short of full.
+pub fn World.with_each_ceiling(self) -> World {
+  asked = asked_by(@levies)
+  ceiling = each(@ceiling, Micromills.of(asked / 3), Micromills.of(asked), Micromills.of(asked + 1))
+  World { ..self, ceiling }
 }
 
 fn PlainLevy.levy(self, position: Int) -> Levy {

@@ -117,6 +117,23 @@ test "a ceiling with the least room left isn't called full" {
   expect report.contains("would take $0.03 off") and not report.contains("rounding")
 }
 
+test "rounding is blamed exactly when a full ceiling is shared, and is then the cause" (
+  drawn: World,
+) {
+  var world = drawn.with_each_ceiling()
+  world.value = each(drawn.value, 30_000_000)  // A tiny value would seldom have a cost.
+  world.exemptions.truncate(each(drawn.exemptions.size, 1, 0))
+
+  comparison = levy_bill.compare(world.property(), world.area(), world.proposal())
+  report = render(world.property(), world.area(), comparison)
+  is_blamed = report.contains("rounding")
+  expect is_blamed == (comparison.cost != 0 and world.shares_full_ceiling())
+  if is_blamed {
+    expect report.contains(" this year's bill.\n{rounding_line}\n")
+    expect world.has_equal_unrounded_bills()
+  }
+}
+
 // Reads a figure such as "-$1,200.50" or "2.4" back, as a count of its smallest unit.
 fn read_units(figure: Str, places: Size) -> Int? {
   plain = figure.replace("$", "").replace(",", "")
