@@ -18,6 +18,7 @@ SPEC.md names no state, and states differ. These are the choices made here.
 6. The cost that I'm shown is the difference between my two bills, and the changes for the districts add up to it.
 7. A proposal never raises what I pay for any other levy.
 8. No exemption is counted twice or lost because a name is repeated or unknown, or because it covers nothing. Such a question is refused, so each exemption in one that's answered names at least one district or levy that's there or is proposed. Every other question is answered, unless its totals are too large to hold.
+9. The report blames rounding only when, with no rates or taxes rounded, my two bills would be equal.
 
 ## Other rules
 - A name is repeated even if the two differ in case, in spaces at their ends or in how an accent is encoded, so "County" and "county " can't both be listed. An exemption or a proposal has to spell a district or a levy exactly as it's listed.

@@ -53,7 +53,15 @@ Here is [the example's](examples/maple-street.answer.json). Every field is alway
 3. If the rates under the ceiling add up to more than it, each is multiplied by the ceiling over their sum.
 4. Each tax is the taxable value times the billed rate.
 
-Every step rounds in the owner's favor, to a cent or a millionth of a mill. So where the ceiling is already full, a proposal can move a bill either way through rounding alone. For each levy, that's up to a cent, and another for each $10 million of taxable value. [NOTES.md](NOTES.md) has the choices to check against your state's law.
+Every step rounds in the owner's favor, to a cent or a millionth of a mill. So where the ceiling is already full, a proposal can move a bill either way through rounding alone. For each levy, that's up to a cent, and another for each $10 million of taxable value.
+
+The report follows its verdict with "The ceiling is already full, so that change comes only from rounding." exactly when all of these are so:
+- The cost isn't 0.
+- The area has a ceiling, and the proposed levy is under it.
+- Without the proposal, the levies under the ceiling already ask for the ceiling or more.
+- All the levies under the ceiling, the proposed one too, have the same taxable value.
+
+[NOTES.md](NOTES.md) has the choices to check against your state's law.
 
 ## Using the library
 Add it to your project, where DIR is this folder and `civic` is any scope that you choose:

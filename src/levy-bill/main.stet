@@ -25,7 +25,7 @@ fn answer(input: [u8], as_json: Bool) -> Text {
   question = json.decode_strict<Question>(input)
   comparison = levy_bill.compare(question.property, question.area, question.proposal)
   if as_json { return json.pretty(json.encode(comparison)) + "\n" }
-  report.render(question.property, question.area, comparison)
+  report.render(question.property, question.area, question.proposal, comparison)
 }
 
 fn read_input(file: cli.File?) -> List<u8> {

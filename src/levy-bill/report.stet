@@ -1,5 +1,5 @@
 // Writes a comparison for a resident to read.
-import levy_bill { Bill, Comparison, Line, Mills, Property, TaxArea, Usd }
+import levy_bill { Bill, Comparison, Line, Mills, Property, Proposal, TaxArea, Usd }
 import unicode
 
 // A longer name gets a line to itself, or every row of its table would be padded to match it.
@@ -9,13 +9,18 @@ data Row { name: Text, figures: List<Text> }
 
 fn Row.new(name: Str, take figures: List<Text>) -> Row { Row { name, figures } }
 
-pub fn render(property: Property, area: TaxArea, comparison: Comparison) -> Text {
+pub fn render(
+  property: Property,
+  area: TaxArea,
+  proposal: Proposal,
+  comparison: Comparison,
+) -> Text {
   [
     assessment(property, comparison.without_proposal),
     "Without the proposal\n" + itemize(comparison.without_proposal, area),
     "With the proposal\n" + itemize(comparison.with_proposal, area),
     "Change by district\n" + changes(comparison),
-    conclusion(comparison),
+    conclusion(area, proposal, comparison),
   ].join("\n")
 }
 
@@ -80,9 +85,9 @@ fn Row.cells(self) -> List<Text> {
   [name] + @figures
 }
 
-fn conclusion(comparison: Comparison) -> Text {
+fn conclusion(area: TaxArea, proposal: Proposal, comparison: Comparison) -> Text {
   cost = comparison.cost
-  verdict = if cost > 0 {
+  var verdict: Text = if cost > 0 {
     "The proposal would add {dollars(cost)} to this year's bill.\n"
   } else if cost < 0 {
     "The proposal would take {dollars(cost)} off this year's bill.\n"
@@ -90,9 +95,37 @@ fn conclusion(comparison: Comparison) -> Text {
     "The proposal wouldn't change this year's bill.\n"
   }
 
+  if is_only_rounding(area, proposal, comparison) {
+    verdict.add("The ceiling is already full, so that change comes only from rounding.\n")
+  }
+
   if cost == comparison.proposed_tax { return verdict }
   verdict
     + "Its own tax is {dollars(comparison.proposed_tax)}, but the ceiling reduces other levies to make room for it.\n"
+}
+
+// If the levies under a full ceiling all tax the same value, one more only divides the same total
+// another way. If their values differ, it moves mills from one value to another, and that's real.
+fn is_only_rounding(area: TaxArea, proposal: Proposal, comparison: Comparison) -> Bool {
+  limit = area.rate_ceiling else return false
+  comparison.cost != 0
+    and proposal.levy.is_under_ceiling
+    and comparison.without_proposal.requested_rate >= limit
+    and shared_taxable(comparison.with_proposal) is not none
+}
+
+// Returns the taxable value of the levies under the ceiling, if they all have the same one.
+fn shared_taxable(bill: Bill) -> Usd? {
+  var shared: Usd? = none
+  for district in bill.districts {
+    for line in district.lines {
+      if not line.levy.is_under_ceiling { continue }
+      if shared is some(taxable) and taxable != line.taxable { return none }
+      shared = line.taxable
+    }
+  }
+
+  shared
 }
 
 // Leaves out the sign.

@@ -3,7 +3,8 @@ import ../model { World }
 import ../samples { house, limited, outside, town }
 
 fn report_for(property: Property, area: TaxArea, levy: Levy) -> Text {
-  render(property, area, levy_bill.compare(property, area, Proposal { district: "Schools", levy }))
+  proposal = Proposal { district: "Schools", levy }
+  render(property, area, proposal, levy_bill.compare(property, area, proposal))
 }
 
 test "a levy that reduces no other is reported by its cost alone" {
@@ -125,7 +126,7 @@ test "rounding is blamed exactly when a full ceiling is shared, and is then the 
   world.exemptions.truncate(each(drawn.exemptions.size, 1, 0))
 
   comparison = levy_bill.compare(world.property(), world.area(), world.proposal())
-  report = render(world.property(), world.area(), comparison)
+  report = render(world.property(), world.area(), world.proposal(), comparison)
   is_blamed = report.contains("rounding")
   expect is_blamed == (comparison.cost != 0 and world.shares_full_ceiling())
   if is_blamed {
@@ -172,7 +173,7 @@ fn expect_bill(section: Str, bill: Bill) {
 
 test "the tables read back as the comparison" (world: World) {
   comparison = levy_bill.compare(world.property(), world.area(), world.proposal())
-  report = render(world.property(), world.area(), comparison)
+  report = render(world.property(), world.area(), world.proposal(), comparison)
   sections = report.split_text("\n\n").list()
   expect_bill(sections[1], comparison.without_proposal)
   expect_bill(sections[2], comparison.with_proposal)
