@@ -104,7 +104,9 @@ These are proved of `compare` and `calculate`, for every input.
 - Anything else is answered, unless a bill's total passes about $92 quadrillion, or the rates under the ceiling about 9 trillion mills. Neither can happen if all the rates, with the proposal's, come to at most 1,000 mills.
 - Both calls finish, and neither crashes unless memory runs out.
 
-The proofs begin with the values that the library is given, and stop at those that it returns. They know an exemption only by its name, so one that's entered under two different names counts twice.
+One thing is proved of the command. It decides to blame rounding only when, with no rates or taxes rounded, the two bills would be equal. That the report then has that line, and has it whenever it should, is only tested.
+
+The other proofs begin with the values that the library is given, and stop at those that it returns. They know an exemption only by its name, so one that's entered under two different names counts twice.
 
 **Checked at run time:** that no number in the input is negative, and that an exemption is at most 100%. The command refuses such input. In your own code, making such a value panics.
 

@@ -135,7 +135,7 @@ pub proof fn zero_is_compared_as_none(
 }
 
 // Returns the area with one more levy, at the end of the district at `home`.
-fn with_levy(area: TaxArea, home: Int, levy: Levy) -> TaxArea {
+internal fn with_levy(area: TaxArea, home: Int, levy: Levy) -> TaxArea {
   require 0 <= home < area.districts.size
   claim is_with_levy(result, area, home, levy)
 

@@ -1,6 +1,7 @@
 // Writes a comparison for a resident to read.
 import levy_bill { Bill, Comparison, Line, Mills, Property, Proposal, TaxArea, Usd }
 import unicode
+import ../rounding { all_tax_the_same, are_equal_unrounded, full_ceiling_keeps_total }
 
 // A longer name gets a line to itself, or every row of its table would be padded to match it.
 const max_name_chars = 60
@@ -114,18 +115,27 @@ fn is_only_rounding(area: TaxArea, proposal: Proposal, comparison: Comparison) -
     and shared_taxable(comparison.with_proposal) is not none
 }
 
-// Returns the taxable value of the levies under the ceiling, if they all have the same one.
-fn shared_taxable(bill: Bill) -> Usd? {
-  var shared: Usd? = none
-  for district in bill.districts {
-    for line in district.lines {
-      if not line.levy.is_under_ceiling { continue }
-      if shared is some(taxable) and taxable != line.taxable { return none }
-      shared = line.taxable
-    }
+// Rounding is blamed only when, with no rates or taxes rounded, the two bills would be equal.
+pub proof fn rounding_is_to_blame(property: Property, area: TaxArea, proposal: Proposal) {
+  claim if levy_bill.compare(property, area, proposal) returns comparison
+      and is_only_rounding(area, proposal, comparison) {
+    are_equal_unrounded(comparison.without_proposal, comparison.with_proposal, area.rate_ceiling)
   }
 
-  shared
+  if levy_bill.compare(property, area, proposal) returns comparison
+      and shared_taxable(comparison.with_proposal) is some(taxable) {
+    full_ceiling_keeps_total(property, area, proposal, taxable)
+  }
+}
+
+// Returns the taxable value of the levies under the ceiling, if they all have the same one.
+fn shared_taxable(bill: Bill) -> Usd? {
+  claim if result is some(taxable) { all_tax_the_same(bill.districts, taxable) }
+
+  lines = bill.districts.flat_map(district => district.lines)
+  limited = lines.filter(line => line.levy.is_under_ceiling)
+  first = try limited.first()
+  if limited.all(line => line.taxable == first.taxable) { first.taxable } else { none }
 }
 
 // Leaves out the sign.

@@ -63,7 +63,7 @@ spec fn asks_more(was: Basis, now: Basis, levy: Levy) -> Bool {
     and now.requested.units == was.requested.units + added_request(levy)
 }
 
-proof fn rates_grow(before: [District], after: [District], home: Int, levy: Levy) {
+internal proof fn rates_grow(before: [District], after: [District], home: Int, levy: Levy) {
   require 0 <= home, before.size == after.size
   require every i, district in before {
     after[i].levies == if i == home { district.levies + [levy] } else { district.levies }
