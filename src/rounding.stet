@@ -2,11 +2,8 @@
 part proofs/rounding
 
 import ./areas { District, Levy, TaxArea }
-import ./bills {
-  Basis, Bill, DistrictBill, Line, Property, basis_of, is_district_bill_for, is_line_for,
-}
+import ./bills { Basis, Bill, DistrictBill, Line, Property, basis_of, is_district_bill_for }
 import ./ceiling { requested_by, requested_units }
-import ./exemptions { taxable_cents }
 import ./proposals { Proposal, compare, rates_grow, with_levy }
 import ./units { Rate, Usd }
 
