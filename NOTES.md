@@ -1,14 +1,5 @@
 # Notes
 
-## Open questions about the spec
-SPEC.md names no state, and states differ. These are the choices made here.
-
-1. **Is the ceiling on rates or on dollars?** It's one ceiling on the sum of the rates, and it takes no account of exemptions. So a levy that an owner is exempt from still uses up room under the ceiling, and a proposal can *lower* that owner's bill. The cost is then negative.
-2. **Which way is a tax rounded?** Down to the cent. Rounding to the nearest cent would break the ceiling in dollars: three equal levies under 10 mills on $200,000 would come to $2,000.01. A county that rounds to the nearest cent may bill a cent more for each levy. Rounding down can also make a new tax look like a saving: a third 5-mill levy under a 10-mill ceiling "would take $0.03 off" the bill on $300,000. Handing out the leftover cents would avoid that, but then a proposal could raise another levy's tax.
-3. **Is a taxable value a district's or a levy's?** SPEC.md gives one to each district, but has exemptions cover levies. So a district has one, after the exemptions that name the whole district, and each levy has its own, which is lower if an exemption names just that levy. The district's isn't lowered even if the exemption names every one of its levies.
-4. **Can a proposal replace a levy?** No, it adds one. For a renewal, leave the expiring levy out of the districts. For an increase, propose the difference under a new name, and add that name to each exemption that names the old levy.
-5. **How do exemptions combine?** They add up, and each percentage is of the whole assessment, so two of 50% leave nothing to tax. Taking each from what's left would leave a quarter. No exemption excludes another, so one that's entered under two different names counts twice.
-
 ## Rules that must always hold
 1. A last assessment of 0 gives me the same answer as none. With any other, my assessment never grows by more than the cap. It's never above what my property is worth.
 2. An exemption reduces only the levies that it covers, and never makes a value negative.
@@ -21,7 +12,13 @@ SPEC.md names no state, and states differ. These are the choices made here.
 9. The report blames rounding only when, with no rates or taxes rounded, my two bills would be equal.
 
 ## Other rules
+- The ceiling is on the sum of the rates, and takes no account of exemptions. So a levy that an owner is exempt from still uses up room under it, and a proposal can *lower* that owner's bill.
+- Taxes round down to the cent, and the leftover cents aren't handed out. A county that rounds to the nearest cent may bill a cent more for each levy.
+- A district and each of its levies have their own taxable values. The district's is lowered only by exemptions that name the whole district, and not by one that names every one of its levies.
+- Exemptions add up, and each percentage is of the whole assessment, so two of 50% leave nothing to tax. Two names are two exemptions, so one that's entered under both counts twice.
+- A proposal only adds a levy, for now. For a renewal, leave the expiring levy out of the districts. For an increase, propose the difference under a new name, and add that name to each exemption that names the old levy.
 - A name is repeated even if the two differ in case, in spaces at their ends or in how an accent is encoded, so "County" and "county " can't both be listed. An exemption or a proposal has to spell a district or a levy exactly as it's listed.
+- A blank name is accepted, and an invisible character, such as a zero-width space, makes a name different.
 - An exemption that covers the same levy twice is taken once.
 - `calculate` knows of no proposal, so it refuses an exemption that names a levy which is only proposed.
 - In the report, a name that takes more than 60 characters gets a line to itself, above its figures.

@@ -61,7 +61,7 @@ The report follows its verdict with "The ceiling is already full, so that change
 - Without the proposal, the levies under the ceiling already ask for the ceiling or more.
 - All the levies under the ceiling, the proposed one too, have the same taxable value.
 
-[NOTES.md](NOTES.md) has the choices to check against your state's law.
+[NOTES.md](NOTES.md) has the rules to check against your state's law.
 
 ## Using the library
 Add it to your project, where DIR is this folder and `civic` is any scope that you choose:

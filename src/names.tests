@@ -37,6 +37,10 @@ test "names that read differently aren't repeats" {
   check(["Peña", "Pena", "Peña 2"].map(name => District { name, levies: [] }), [])
 }
 
+test "a blank name is accepted, and an invisible character makes a name different" {
+  check(["", "Fire", "Fire\u{200b}"].map(name => District { name, levies: [] }), [])
+}
+
 test "an exemption has to name a district, or one of that district's levies" {
   expect check(town().districts, [
     covering(Target { district: "county" }),
