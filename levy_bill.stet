@@ -9,6 +9,7 @@ import ./src/bills
 import ./src/exemptions
 import ./src/names
 import ./src/proposals
+import ./src/replacements
 import ./src/units
 
 // The question.
@@ -20,6 +21,7 @@ pub type TaxArea = areas.TaxArea
 pub type District = areas.District
 pub type Levy = areas.Levy
 pub type Proposal = proposals.Proposal
+pub type Replaced = replacements.Replaced
 
 // The answer.
 pub type Comparison = proposals.Comparison
@@ -41,8 +43,8 @@ pub type Percent = units.Percent
 pub type Growth = units.Growth
 pub type Share = units.Share
 
-// Returns the bills with and without the proposal, and what changes between them. An exemption may
-// name the proposed levy.
+// Returns the bills if the proposal fails and if it passes, and what changes between them. An
+// exemption may name the proposed levy, or one that it replaces.
 pub fn compare(property: Property, area: TaxArea, proposal: Proposal) -> Comparison
     fails NameError | TooLarge {
   claim same as proposals.compare

@@ -3,6 +3,7 @@
 import unicode { name_key }
 import ./areas { District, Levy }
 import ./exemptions { Exemption, Target }
+import ./replacements { Replaced }
 
 pub type NameError =
   | repeated_district(Text)
@@ -12,6 +13,8 @@ pub type NameError =
   | unknown_exempt_district(exemption: Text, district: Text)
   | unknown_exempt_levy(exemption: Text, district: Text, levy: Text)
   | exemption_covers_nothing(Text)
+  | unknown_replaced_levy(district: Text, levy: Text)
+  | repeated_replaced_levy(Text)
 
 pub NameError is Shown {
   fn text(self) -> Text {
@@ -26,11 +29,15 @@ pub NameError is Shown {
       :unknown_exempt_levy(exemption, district, levy) =>
         "the exemption \"{exemption}\" covers \"{levy}\", which isn't a levy of \"{district}\""
       :exemption_covers_nothing(name) => "the exemption \"{name}\" covers nothing"
+      :unknown_replaced_levy(district, levy) =>
+        "the proposal replaces \"{levy}\", which isn't a levy of \"{district}\""
+      :repeated_replaced_levy(name) => "the proposal replaces \"{name}\" twice"
     }
   }
 }
 
-pub fn check(districts: [District], exemptions: [Exemption]) {
+// An exemption may also name one of the `replaced` levies, which the districts no longer list.
+pub fn check(districts: [District], exemptions: [Exemption], replaced: [Target] = []) {
   claim succeeds == are_valid(districts, exemptions)
   claim if fails NameError(error) { is_true_of(error, districts, exemptions) }
 
@@ -45,12 +52,28 @@ pub fn check(districts: [District], exemptions: [Exemption]) {
     if not seen.add(name_key(exemption.name)) { fail NameError.repeated_exemption(exemption.name) }
     if exemption.covers.is_empty() { fail NameError.exemption_covers_nothing(exemption.name) }
     for target in exemption.covers {
+      if replaced.has(target) { continue }
       levies = levies_by_district.get(target.district)
         else fail NameError.unknown_exempt_district(exemption.name, target.district)
       if target.levy is some(levy) and not levies.has(levy) {
         fail NameError.unknown_exempt_levy(exemption.name, target.district, levy)
       }
     }
+  }
+}
+
+// The district is as it's listed today. Its levies are checked for repeats here, since `check`
+// won't see the ones that are replaced.
+pub fn check_replaced(district: District, replaces: [Replaced]) {
+  if replaces.is_empty() { return }
+  levies = levy_names(district)
+  var seen = Set<Text>()
+  for replaced in replaces {
+    if not levies.has(replaced.levy) {
+      fail NameError.unknown_replaced_levy(district.name, replaced.levy)
+    }
+
+    if not seen.add(replaced.levy) { fail NameError.repeated_replaced_levy(replaced.levy) }
   }
 }
 
@@ -150,7 +173,8 @@ pub spec fn is_true_of(error: NameError, districts: [District], exemptions: [Exe
     }
     :repeated_exemption(name) =>
       exemptions.count(exemption => is_same_name(exemption.name, name)) > 1
-    :unknown_proposal_district(_) => false
+    :unknown_proposal_district(_) | :unknown_replaced_levy(_, _) | :repeated_replaced_levy(_) =>
+      false
     :unknown_exempt_district(name, district) => not has_district(districts, district)
       and any exemption in exemptions {
         exemption.name == name and any target in exemption.covers { target.district == district }

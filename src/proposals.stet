@@ -14,14 +14,15 @@ import ./exemptions { Exemption, Target }
 import ./names {
   NameError, are_distinct_exemptions, has_district, has_no_repeats, has_target, is_same_name,
 }
+import ./replacements { Replaced, without_levies }
 import ./units { Amount, Usd }
 
-// A new levy for one of the area's districts.
-pub data Proposal is Json { district: Text, levy: Levy }
+// A new levy for one of the area's districts, which may take the place of some of that district's.
+pub data Proposal is Json { district: Text, levy: Levy, replaces: List<Replaced> = [] }
 
 pub data Comparison is Json {
-  without_proposal: Bill,
-  with_proposal: Bill,
+  without_proposal: Bill,  // if it fails
+  with_proposal: Bill,  // if it passes
   changes: List<Change>,  // one for each district, in the bills' order
   proposed_tax: Amount,  // what the proposed levy itself charges
   cost: Usd,  // less than that if the ceiling reduces other levies, and it can be negative
@@ -29,7 +30,8 @@ pub data Comparison is Json {
 
 pub data Change { district: Text, amount: Usd }
 
-// An exemption may name the proposed levy. Fails with a NameError, or with TooLarge.
+// An exemption may name the proposed levy, or a replaced one. Fails with a NameError, or with
+// TooLarge.
 pub fn compare(property: Property, area: TaxArea, proposal: Proposal) -> Comparison {
   claim if succeeds { is_bill_for(result.without_proposal, property, area) }
   claim if succeeds {
@@ -92,15 +94,16 @@ pub fn compare(property: Property, area: TaxArea, proposal: Proposal) -> Compari
 
   home = area.districts.find_where(district => district.name == proposal.district)
     else fail NameError.unknown_proposal_district(proposal.district)
-  changed = with_levy(area, home, proposal.levy)
+  names.check_replaced(area.districts[home], proposal.replaces)
+  changed = area_if_passes(area, home, proposal)
   proof names_carry_over(area, changed, home, property.exemptions, proposal)
-  names.check(changed.districts, property.exemptions)
+  names.check(changed.districts, property.exemptions, proposal.replaced_targets())
   prove every exemption in property.exemptions {
     has_target(area.districts, exemption.covers[0]) or exemption.covers[0] == target_of(proposal)
   }
 
   proof rates_grow(area.districts, changed.districts, home, proposal.levy)
-  before = bills.calculate(property, area)
+  before = bills.calculate(property, area_if_fails(area, home, proposal))
   after = bills.calculate(property, changed)
   proposed = after.districts[home].lines.last() else never
   proof proposal_spares_others(before, after, property, area, changed, home, proposal.levy)
@@ -134,8 +137,24 @@ pub proof fn zero_is_compared_as_none(
   }
 }
 
+fn Proposal.replaced_targets(self) -> List<Target> {
+  @replaces.map(replaced => Target { district: @district, levy: replaced.levy })
+}
+
+fn area_if_fails(area: TaxArea, home: Int, proposal: Proposal) -> TaxArea {
+  require 0 <= home < area.districts.size
+
+  without_levies(area, home, proposal.replaces.filter(replaced => replaced.expires))
+}
+
+fn area_if_passes(area: TaxArea, home: Int, proposal: Proposal) -> TaxArea {
+  require 0 <= home < area.districts.size
+
+  with_levy(without_levies(area, home, proposal.replaces), home, proposal.levy)
+}
+
 // Returns the area with one more levy, at the end of the district at `home`.
-internal fn with_levy(area: TaxArea, home: Int, levy: Levy) -> TaxArea {
+internal fn with_levy(take area: TaxArea, home: Int, levy: Levy) -> TaxArea {
   require 0 <= home < area.districts.size
   claim is_with_levy(result, area, home, levy)
 

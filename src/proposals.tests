@@ -1,8 +1,7 @@
 import ./exemptions { Exemption, Target }
-import ./samples { house, limited, outside, town }
+import ./samples { crowded_town, expiring, for_schools, house, limited, ongoing, outside, town }
 import ./units { TooLarge }
 
-fn for_schools(take levy: Levy) -> Proposal { Proposal { district: "Schools", levy } }
 fn Comparison.amounts(self) -> List<Usd> { @changes.map(change => change.amount) }
 
 test "a levy that fits under the ceiling costs its own tax" {
@@ -82,4 +81,83 @@ test "a question is refused if just one of its bills is too large to hold" {
   expect compare(most, area, for_schools(outside("New gym", 1))).with_proposal.total
     == most.market_value - 0.01  // Both taxes are rounded down.
   expect compare(most, area, for_schools(outside("New gym", 1.000001))) fails TooLarge {}
+}
+
+test "an expiring levy ends whether its renewal passes or fails" {
+  renewal = for_schools(limited("Operating", 6), [expiring("Operating")])
+  comparison = compare(house(), town(), renewal)
+  expect comparison.without_proposal.total == 1_106.50
+  expect comparison.with_proposal.total == 2_094.63
+  expect comparison.with_proposal.districts[2].lines is [bond, renewed]
+    and bond.levy.name == "Bond"
+    and renewed
+      == Line { levy: renewal.levy, taxable: 180_000, billed_rate: 5.714285, tax: 1_028.57 }
+  expect comparison.amounts() == [-25.72, -14.72, 1_028.57]
+  expect comparison.cost == 988.13
+}
+
+test "a levy that isn't expiring ends only if the proposal passes" {
+  increase = for_schools(limited("Operating", 6), [ongoing("Operating")])
+  comparison = compare(house(), town(), increase)
+  expect comparison.without_proposal.total == 2_006.50
+  expect comparison.with_proposal.total == 2_094.63
+  expect comparison.amounts() == [-25.72, -14.72, 128.57]
+  expect comparison.cost == 88.13
+}
+
+test "freeing room under the ceiling raises other levies" {
+  proposal = for_schools(outside("Operating", 5), [ongoing("Operating")])
+  comparison = compare(Property { market_value: 300_000 }, crowded_town(), proposal)
+  expect comparison.without_proposal.total == 2_999.97
+  expect comparison.with_proposal.total == 4_500
+  expect comparison.amounts() == [1_000.02, 500.01]
+  expect comparison.proposed_tax == 1_500 and comparison.cost == 1_500.03
+}
+
+test "another district's levy of the same name doesn't end" {
+  proposal = Proposal {
+    district: "Fire",
+    levy: limited("Engines", 1),
+    replaces: [expiring("General")],
+  }
+
+  comparison = compare(house(), town(), proposal)
+  expect comparison.without_proposal.districts.map(each => each.total) == [540, 0, 1_157.50]
+  expect comparison.amounts() == [0, 206, 0]
+}
+
+test "a replaced levy has to be the district's own, spelled as it's listed" {
+  name = each("General", "operating", "Operating ", "Technology")
+  proposal = for_schools(limited(each("Technology", "Operating"), 3), [expiring(name)])
+  expect compare(house(), town(), proposal) fails :unknown_replaced_levy("Schools", name)
+}
+
+test "a levy can't be replaced twice" {
+  again = each(expiring("Operating"), ongoing("Operating"))
+  proposal = for_schools(limited("Technology", 3), [expiring("Operating"), ongoing("Bond"), again])
+  expect compare(house(), town(), proposal) fails :repeated_replaced_levy("Operating")
+}
+
+test "a replacement can't take the name of a levy that stays" {
+  name = each("Bond", "bond")
+  proposal = for_schools(limited(name, 3), [expiring("Operating")])
+  expect compare(house(), town(), proposal) fails :repeated_levy("Schools", name)
+}
+
+test "replacing a levy doesn't hide that it's listed twice" {
+  name = each("Operating", "operating")
+  var area = town()
+  area.districts[2].levies.push(limited(name, 1))
+  proposal = for_schools(limited("Technology", 3), [expiring("Operating")])
+  expect compare(house(), area, proposal) fails :repeated_levy("Schools", name)
+}
+
+test "an exemption may name a replaced levy, but only in its own district" {
+  proposal = for_schools(limited("operating", 3), [ongoing("Operating")])
+  var property = house()
+  property.exemptions[0].covers.push(Target { district: "Schools", levy: "operating" })
+  expect compare(property, town(), proposal).cost == -360
+
+  property.exemptions[0].covers.push(Target { district: "Fire", levy: "Operating" })
+  expect compare(property, town(), proposal) fails :unknown_exempt_levy(_, "Fire", "Operating")
 }

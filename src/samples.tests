@@ -2,10 +2,18 @@
 import ./areas { District, Levy, TaxArea }
 import ./bills { Property }
 import ./exemptions { Exemption, Target }
+import ./proposals { Proposal }
+import ./replacements { Replaced }
 import ./units { Rate }
 
 pub fn limited(name: Str, rate: Rate) -> Levy { Levy { name, rate, is_under_ceiling: true } }
 pub fn outside(name: Str, rate: Rate) -> Levy { Levy { name, rate, is_under_ceiling: false } }
+pub fn expiring(levy: Str) -> Replaced { Replaced { levy, expires: true } }
+pub fn ongoing(levy: Str) -> Replaced { Replaced { levy, expires: false } }
+
+pub fn for_schools(take levy: Levy, take replaces: List<Replaced> = []) -> Proposal {
+  Proposal { district: "Schools", levy, replaces }
+}
 
 // In `town`, this is assessed at $206,000.
 pub fn house() -> Property {
@@ -31,6 +39,17 @@ pub fn town() -> TaxArea {
       District { name: "County", levies: [limited("General", 3)] },
       District { name: "Fire", levies: [limited("General", 1.5)] },
       District { name: "Schools", levies: [limited("Operating", 5), outside("Bond", 1.25)] },
+    ],
+  }
+}
+
+// The levies under the ceiling ask for 15 mills, and share its 10.
+pub fn crowded_town() -> TaxArea {
+  TaxArea {
+    rate_ceiling: 10,
+    districts: [
+      District { name: "County", levies: [limited("General", 5), limited("Roads", 5)] },
+      District { name: "Schools", levies: [limited("Operating", 5)] },
     ],
   }
 }

@@ -123,6 +123,48 @@ test "an exemption that covers nothing is refused, whatever it takes off" with s
   })
 }
 
+// Returns the example with another proposal, which is under the ceiling.
+fn replacing(name: Str, rate: Str, replaces: Str) -> Text {
+  example.replace(
+    `"levy": { "name": "Technology", "rate": 3,`,
+    "\"replaces\": [{replaces}], \"levy\": \{ \"name\": \"{name}\", \"rate\": {rate},",
+  )
+}
+
+const operating_expires = `{ "levy": "Operating", "expires": true }`
+
+test "replacing nothing is answered as if `replaces` were left out" {
+  question = replacing("Technology", "3", "")
+  expect question.contains(`"replaces": []`)
+  expect answer(question, false) == example_report
+  expect answer(question, true) == example_answer
+}
+
+test "a mistake in a replacement is explained, and no bill is printed" with scenarios {
+  twice = "{operating_expires}, {operating_expires}"
+  (name, replaces, message) = each(
+    (
+      "Technology",
+      `{ "levy": "General", "expires": true }`,
+      `the proposal replaces "General", which isn't a levy of "Schools"`,
+    ),
+    (
+      "Technology",
+      `{ "levy": "operating", "expires": true }`,
+      `the proposal replaces "operating", which isn't a levy of "Schools"`,
+    ),
+    ("Technology", twice[..], `the proposal replaces "Operating" twice`),
+    ("Bond", operating_expires, `"Schools" has two levies named "Bond"`),
+    ("Technology", `{ "levy": "Operating" }`, `"proposal.replaces[0].expires": is needed`),
+    ("Technology", `{ "expires": true }`, `"proposal.replaces[0].levy": is needed`),
+  )
+
+  with_tool(() => {
+    expect run_command("", input: replacing(name, "3", replaces))
+      == CommandResult { exit_code: 1, stderr: "levy-bill: {message}\n" }
+  })
+}
+
 // Each of these would give a plausible but wrong bill if it were accepted.
 test "input that could be misread is refused" {
   (right, wrong, message) = each(

@@ -1,0 +1,17 @@
+// What becomes of the levies that a proposal replaces.
+import ./areas { TaxArea }
+
+// One of the proposing district's levies. It ends if the proposal passes, and one that `expires`
+// ends either way. That has no default, since a wrong guess would change the cost by its whole tax.
+pub data Replaced { levy: Text, expires: Bool }
+
+// Returns the area once these levies of the district at `home` have ended.
+pub fn without_levies(area: TaxArea, home: Int, ended: [Replaced]) -> TaxArea {
+  require 0 <= home < area.districts.size
+  claim result.districts.size == area.districts.size
+
+  names = Set.of(ended.map(replaced => replaced.levy))
+  var changed = area
+  changed.districts[home].levies.retain(levy => not names.has(levy.name))
+  changed
+}
