@@ -14,7 +14,7 @@ import ./exemptions { Exemption, Target }
 import ./names {
   NameError, are_distinct_exemptions, has_district, has_no_repeats, has_target, is_same_name,
 }
-import ./replacements { Replaced, without_levies }
+import ./replacements { Replaced, carry_exemptions, without_levies }
 import ./units { Amount, Usd }
 
 // A new levy for one of the area's districts, which may take the place of some of that district's.
@@ -104,7 +104,7 @@ pub fn compare(property: Property, area: TaxArea, proposal: Proposal) -> Compari
 
   proof rates_grow(area.districts, changed.districts, home, proposal.levy)
   before = bills.calculate(property, area_if_fails(area, home, proposal))
-  after = bills.calculate(property, changed)
+  after = bills.calculate(property_if_passes(property, proposal), changed)
   proposed = after.districts[home].lines.last() else never
   proof proposal_spares_others(before, after, property, area, changed, home, proposal.levy)
 
@@ -137,6 +137,8 @@ pub proof fn zero_is_compared_as_none(
   }
 }
 
+fn Proposal.target(self) -> Target { Target { district: @district, levy: @levy.name } }
+
 fn Proposal.replaced_targets(self) -> List<Target> {
   @replaces.map(replaced => Target { district: @district, levy: replaced.levy })
 }
@@ -151,6 +153,10 @@ fn area_if_passes(area: TaxArea, home: Int, proposal: Proposal) -> TaxArea {
   require 0 <= home < area.districts.size
 
   with_levy(without_levies(area, home, proposal.replaces), home, proposal.levy)
+}
+
+fn property_if_passes(property: Property, proposal: Proposal) -> Property {
+  carry_exemptions(property, proposal.replaced_targets(), proposal.target())
 }
 
 // Returns the area with one more levy, at the end of the district at `home`.

@@ -1,0 +1,66 @@
+import ./bills { Line }
+import ./proposals { Comparison, Proposal, compare }
+import ./samples { expiring, for_schools, house, limited, ongoing, town }
+
+fn combined() -> Proposal {
+  for_schools(limited("Combined", 5.5), [expiring("Operating"), ongoing("Bond")])
+}
+
+// Homestead also names this levy of Schools, or with none, the whole district.
+fn house_also_exempt_from(take levy: Text?) -> Property {
+  var property = house()
+  property.exemptions[0].covers.push(Target { district: "Schools", levy })
+  property
+}
+
+fn new_line(comparison: Comparison) -> Line {
+  comparison.with_proposal.districts[2].lines.last() else panic("Schools has the new levy")
+}
+
+test "an exemption follows a levy that's renewed under another name" {
+  renewal = for_schools(limited("Operating 2027", 5), [expiring("Operating")])
+  comparison = compare(house(), town(), renewal)
+  expect new_line(comparison).taxable == 180_000 and new_line(comparison).tax == 900
+  expect comparison.cost == 900
+}
+
+test "an exemption that names only some of the replaced levies doesn't cover the new one" {
+  var proposal = combined()
+  proposal.levy.name = each("Combined", "operating")
+  comparison = compare(house(), town(), proposal)
+  expect comparison.without_proposal.total == 1_106.50
+  expect comparison.with_proposal.total == 1_982
+  expect new_line(comparison).taxable == 206_000 and new_line(comparison).tax == 1_133
+}
+
+test "naming the new levy, every replaced one or the district covers the new levy" {
+  property = house_also_exempt_from(each("Combined", "Bond", none))
+  comparison = compare(property, town(), combined())
+  expect comparison.with_proposal.total == 1_839
+}
+
+test "a new levy that keeps a replaced one's name keeps its exemptions" {
+  var proposal = combined()
+  proposal.levy.name = "Operating"
+  comparison = compare(house(), town(), proposal)
+  expect comparison.with_proposal.total == 1_839
+}
+
+test "an exemption that covers the new levy in several ways is taken once" {
+  property = house_also_exempt_from(each("Operating 2027", none))
+  renewal = for_schools(limited("Operating 2027", 5), [expiring("Operating")])
+  expect new_line(compare(property, town(), renewal)).taxable == 180_000
+}
+
+test "an exemption doesn't follow another district's levy of the same name" {
+  var property = house()
+  property.exemptions[0].covers[0].levy = "General"
+  proposal = Proposal {
+    district: "Fire",
+    levy: limited("Engines", 1),
+    replaces: [expiring("General")],
+  }
+
+  comparison = compare(property, town(), proposal)
+  expect comparison.proposed_tax == 206
+}
