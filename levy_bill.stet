@@ -26,6 +26,7 @@ pub type Replaced = replacements.Replaced
 // The answer.
 pub type Comparison = proposals.Comparison
 pub type Change = proposals.Change
+pub type Replacement = proposals.Replacement
 pub type Bill = bills.Bill
 pub type DistrictBill = bills.DistrictBill
 pub type Line = bills.Line

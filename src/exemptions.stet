@@ -25,12 +25,16 @@ pub fn taxable_value(
 
   var taxable = assessed
   for exemption in exemptions {
-    if exemption.covers.any(target => target.includes(district, levy)) {
+    if exemption.applies_to(district, levy) {
       taxable -= min(taxable, exemption.takes_off.worth(assessed))
     }
   }
 
   taxable
+}
+
+internal fn Exemption.applies_to(self, district: Str, levy: Str?) -> Bool {
+  @covers.any(target => target.includes(district, levy))
 }
 
 fn Target.includes(self, district: Str, levy: Str?) -> Bool {

@@ -25,7 +25,16 @@ pub data Comparison is Json {
   with_proposal: Bill,  // if it passes
   changes: List<Change>,  // one for each district, in the bills' order
   proposed_tax: Amount,  // what the proposed levy itself charges
-  cost: Usd,  // less than that if the ceiling reduces other levies, and it can be negative
+  cost: Usd,  // differs from that if other levies change or end, and it can be negative
+  replacement: Replacement? = none,  // only if the proposal replaces a levy
+}
+
+// How each outcome compares with what the owner pays now.
+pub data Replacement {
+  today: Bill,     // with the levies as they're listed
+  if_passes: Usd,  // that bill's total, less today's
+  if_fails: Usd,
+  lost_exemptions: List<Text>,  // their names, in the order given
 }
 
 pub data Change { district: Text, amount: Usd }
@@ -112,6 +121,7 @@ pub fn compare(property: Property, area: TaxArea, proposal: Proposal) -> Compari
     changes: changes_between(before, after),
     proposed_tax: proposed.tax,
     cost: after.total - before.total,
+    replacement: replacement_for(property, area, proposal, before, after),
     without_proposal: before,
     with_proposal: after,
   }
@@ -135,6 +145,34 @@ pub proof fn zero_is_compared_as_none(
   if area.districts.find_where(district => district.name == proposal.district) is some(home) {
     bills.zero_is_billed_as_none(zero, blank, with_levy(area, home, proposal.levy))
   }
+}
+
+fn replacement_for(
+  property: Property,
+  area: TaxArea,
+  proposal: Proposal,
+  failed: Bill,
+  passed: Bill,
+) -> Replacement? {
+  if proposal.replaces.is_empty() { return none }
+  today = bills.calculate(property, area)
+  Replacement {
+    if_passes: passed.total - today.total,
+    if_fails: failed.total - today.total,
+    lost_exemptions: lost_exemptions(property, proposal),
+    today,
+  }
+}
+
+// Returns the names of the exemptions that name a replaced levy, and don't cover the new one.
+fn lost_exemptions(property: Property, proposal: Proposal) -> List<Text> {
+  replaced = proposal.replaced_targets()
+  property_if_passes(property, proposal).exemptions
+    .filter(exemption => {
+      replaced.any(target => exemption.covers.has(target))
+        and not exemption.applies_to(proposal.district, proposal.levy.name)
+    })
+    .map(exemption => exemption.name)
 }
 
 fn Proposal.target(self) -> Target { Target { district: @district, levy: @levy.name } }

@@ -94,6 +94,12 @@ test "an expiring levy ends whether its renewal passes or fails" {
       == Line { levy: renewal.levy, taxable: 180_000, billed_rate: 5.714285, tax: 1_028.57 }
   expect comparison.amounts() == [-25.72, -14.72, 1_028.57]
   expect comparison.cost == 988.13
+  expect comparison.replacement == Replacement {
+    today: bills.calculate(house(), town()),
+    if_passes: 88.13,
+    if_fails: -900,
+    lost_exemptions: [],
+  }
 }
 
 test "a levy that isn't expiring ends only if the proposal passes" {
@@ -103,11 +109,13 @@ test "a levy that isn't expiring ends only if the proposal passes" {
   expect comparison.with_proposal.total == 2_094.63
   expect comparison.amounts() == [-25.72, -14.72, 128.57]
   expect comparison.cost == 88.13
+  expect comparison.replacement?.if_passes == 88.13 and comparison.replacement?.if_fails == 0
 }
 
 test "freeing room under the ceiling raises other levies" {
   proposal = for_schools(outside("Operating", 5), [ongoing("Operating")])
   comparison = compare(Property { market_value: 300_000 }, crowded_town(), proposal)
+  expect comparison.replacement?.today == comparison.without_proposal
   expect comparison.without_proposal.total == 2_999.97
   expect comparison.with_proposal.total == 4_500
   expect comparison.amounts() == [1_000.02, 500.01]
@@ -160,4 +168,10 @@ test "an exemption may name a replaced levy, but only in its own district" {
 
   property.exemptions[0].covers.push(Target { district: "Fire", levy: "Operating" })
   expect compare(property, town(), proposal) fails :unknown_exempt_levy(_, "Fire", "Operating")
+}
+
+test "a question is refused if only the bill at today's rates is too large to hold" {
+  most = Property { market_value: Usd.units(Int.max_value()) }
+  area = TaxArea { districts: [District { name: "Schools", levies: [outside("Bond", 1_001)] }] }
+  expect compare(most, area, for_schools(outside("Bond", 1), [expiring("Bond")])) fails TooLarge {}
 }

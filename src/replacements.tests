@@ -17,11 +17,16 @@ fn new_line(comparison: Comparison) -> Line {
   comparison.with_proposal.districts[2].lines.last() else panic("Schools has the new levy")
 }
 
+fn lost(comparison: Comparison) -> List<Text> {
+  comparison.replacement?.lost_exemptions else panic("a levy is replaced")
+}
+
 test "an exemption follows a levy that's renewed under another name" {
   renewal = for_schools(limited("Operating 2027", 5), [expiring("Operating")])
   comparison = compare(house(), town(), renewal)
   expect new_line(comparison).taxable == 180_000 and new_line(comparison).tax == 900
   expect comparison.cost == 900
+  expect lost(comparison) == []
 }
 
 test "an exemption that names only some of the replaced levies doesn't cover the new one" {
@@ -31,12 +36,14 @@ test "an exemption that names only some of the replaced levies doesn't cover the
   expect comparison.without_proposal.total == 1_106.50
   expect comparison.with_proposal.total == 1_982
   expect new_line(comparison).taxable == 206_000 and new_line(comparison).tax == 1_133
+  expect lost(comparison) == ["Homestead"]
 }
 
 test "naming the new levy, every replaced one or the district covers the new levy" {
   property = house_also_exempt_from(each("Combined", "Bond", none))
   comparison = compare(property, town(), combined())
   expect comparison.with_proposal.total == 1_839
+  expect lost(comparison) == []
 }
 
 test "a new levy that keeps a replaced one's name keeps its exemptions" {
@@ -44,6 +51,7 @@ test "a new levy that keeps a replaced one's name keeps its exemptions" {
   proposal.levy.name = "Operating"
   comparison = compare(house(), town(), proposal)
   expect comparison.with_proposal.total == 1_839
+  expect lost(comparison) == []
 }
 
 test "an exemption that covers the new levy in several ways is taken once" {
@@ -63,4 +71,20 @@ test "an exemption doesn't follow another district's levy of the same name" {
 
   comparison = compare(property, town(), proposal)
   expect comparison.proposed_tax == 206
+  expect lost(comparison) == []
+}
+
+test "each lost exemption is listed once, in the order given, whatever it's worth" {
+  bond = Target { district: "Schools", levy: "Bond" }
+  var property = house_also_exempt_from("Operating")
+  property.exemptions += [
+    Exemption { name: "Veteran", takes_off: :percent(5), covers: [Target { district: "Fire" }] },
+    Exemption { name: "Disability", takes_off: :dollars(0), covers: [bond] },
+    Exemption {
+      name: "Senior",
+      takes_off: :percent(100),
+      covers: [Target { district: "Schools" }],
+    },
+  ]
+  expect lost(compare(property, town(), combined())) == ["Homestead", "Disability"]
 }
