@@ -3,6 +3,7 @@ import ./areas { District, Levy, TaxArea }
 import ./bills { Bill, Property }
 import ./exemptions { Exemption, Target }
 import ./proposals { Proposal }
+import ./replacements { Replaced }
 import ./units { Mills, Percent, Usd }
 
 // With only three districts, levies and exemptions often meet.
@@ -12,7 +13,12 @@ type Cents = Int where 0 <= it <= 100_000_000
 type Micromills = Int where 0 <= it <= 20_000_000
 type PerMillion = Int where 0 <= it <= 1_000_000
 
-data PlainLevy { place: Place, rate: Micromills, is_limited: Bool }
+pub type Outcome = today | failed | passed
+
+// This counts only for the listed levies of the proposal's district.
+type Fate = stays | replaced | expires
+
+data PlainLevy { place: Place, rate: Micromills, is_limited: Bool, fate: Fate }
 type PlainRelief = cents(Cents) | part(PerMillion)
 
 // An exemption covers some whole districts, and the levies at some positions. One that covers
@@ -28,19 +34,77 @@ pub data World {
   exemptions: List<PlainExemption>,
   levies: List<PlainLevy>,
   proposed: PlainLevy,
+  keeps_name: Bool,  // The new levy takes the name of the first one that it replaces.
 }
 
-fn World.all_levies(self) -> List<PlainLevy> { @levies + [@proposed] }
+// The proposed levy comes after the listed ones.
+fn World.at(self, position: Int) -> PlainLevy {
+  if position == @levies.size { @proposed } else { @levies[position] }
+}
 
 fn World.covered_positions(self, exemption: PlainExemption) -> List<Int> {
   exemption.positions.map(position => Int(position) % (@levies.size + 1))
 }
 
-fn asked_by(levies: [PlainLevy]) -> Int {
-  levies.filter(levy => levy.is_limited).sum(levy => Int(levy.rate))
+fn World.replaced_positions(self) -> List<Int> {
+  var positions = List<Int>()
+  for position, levy in @levies {
+    if levy.place == @proposed.place and levy.fate != :stays { positions.push(position) }
+  }
+
+  positions
 }
 
-fn World.taxable(self, levy: PlainLevy, position: Int) -> Int {
+// Returns the positions of the levies that are on a bill.
+fn World.in_force(self, outcome: Outcome) -> List<Int> {
+  listed = List.filled_by(@levies.size, position => Int(position))
+  replaced = @replaced_positions()
+  match outcome {
+    :today => listed
+    :failed => listed.filter(at => not (replaced.has(at) and @levies[at].fate == :expires))
+    :passed => listed.filter(at => not replaced.has(at)) + [Int(@levies.size)]
+  }
+}
+
+fn World.limited(self, outcome: Outcome) -> List<Int> {
+  @in_force(outcome).filter(position => @at(position).is_limited)
+}
+
+fn World.asked(self, outcome: Outcome) -> Int {
+  @limited(outcome).sum(position => Int(@at(position).rate))
+}
+
+fn World.name(self, position: Int) -> Int {
+  if position < @levies.size or not @keeps_name { return position }
+  @replaced_positions().first() else position
+}
+
+fn World.is_named(self, position: Int, exemption: PlainExemption) -> Bool {
+  @covered_positions(exemption).any(named => @name(named) == @name(position))
+}
+
+fn World.is_covered(self, position: Int, exemption: PlainExemption) -> Bool {
+  if exemption.places.has(@at(position).place) or @is_named(position, exemption) { return true }
+  position == @levies.size
+    and @is_replacing()
+    and @replaced_positions().all(replaced => @is_named(replaced, exemption))
+}
+
+pub fn World.is_replacing(self) -> Bool { not @replaced_positions().is_empty() }
+
+pub fn World.lost_exemptions(self) -> List<Text> {
+  var lost = List<Text>()
+  for number, exemption in @exemptions {
+    if @replaced_positions().any(replaced => @is_named(replaced, exemption))
+        and not @is_covered(@levies.size, exemption) {
+      lost.push("{number}")
+    }
+  }
+
+  lost
+}
+
+fn World.taxable(self, position: Int) -> Int {
   var assessed: Int = @value
   if @last is some(last) and last != 0 and @cap is some(cap) {
     assessed = min(assessed, last * (1_000_000 + cap) / 1_000_000)
@@ -48,7 +112,7 @@ fn World.taxable(self, levy: PlainLevy, position: Int) -> Int {
 
   var taxable = assessed
   for exemption in @exemptions {
-    if exemption.places.has(levy.place) or @covered_positions(exemption).has(position) {
+    if @is_covered(position, exemption) {
       taxable -= match exemption.relief {
         :cents(cents) => cents
         :part(part) => (assessed * part).ceil_div(1_000_000)
@@ -59,31 +123,33 @@ fn World.taxable(self, levy: PlainLevy, position: Int) -> Int {
   max(taxable, 0)
 }
 
-// Returns what each place is owed when these levies are in force.
-fn World.owed(self, levies: [PlainLevy]) -> List<Int> {
-  asked = asked_by(levies)
+// Returns what each place is owed.
+pub fn World.owed(self, outcome: Outcome) -> List<Int> {
+  asked = @asked(outcome)
   var owed = List.filled(Place.all.size, 0)
-  for position, levy in levies {
+  for position in @in_force(outcome) {
+    levy = @at(position)
     var rate: Int = levy.rate
     if levy.is_limited and @ceiling is some(ceiling) and asked > ceiling {
       rate = rate * ceiling / asked
     }
 
-    owed[Int(levy.place)] += @taxable(levy, position) * rate / 1_000_000_000
+    owed[Int(levy.place)] += @taxable(position) * rate / 1_000_000_000
   }
 
   owed
 }
 
 // Returns the bill with no rate or tax rounded, as a numerator and a denominator.
-fn World.unrounded(self, levies: [PlainLevy]) -> (i128, i128) {
+fn World.unrounded(self, outcome: Outcome) -> (i128, i128) {
   var limited: i128 = 0, others: i128 = 0
-  for position, levy in levies {
-    tax = @taxable(levy, position) * levy.rate
+  for position in @in_force(outcome) {
+    levy = @at(position)
+    tax = @taxable(position) * levy.rate
     if levy.is_limited { limited += tax } else { others += tax }
   }
 
-  asked = asked_by(levies)
+  asked = @asked(outcome)
   if @ceiling is some(ceiling) and asked > ceiling {
     return (limited * ceiling + others * asked, asked)
   }
@@ -91,32 +157,38 @@ fn World.unrounded(self, levies: [PlainLevy]) -> (i128, i128) {
   (limited + others, 1)
 }
 
-pub fn World.has_equal_unrounded_bills(self) -> Bool {
-  (before, before_parts) = @unrounded(@levies)
-  (after, after_parts) = @unrounded(@all_levies())
+pub fn World.equals_today_unrounded(self, outcome: Outcome) -> Bool {
+  (before, before_parts) = @unrounded(:today)
+  (after, after_parts) = @unrounded(outcome)
   before * after_parts == after * before_parts
 }
 
-// The proposal joins a ceiling that's already full, where every levy taxes the same value.
-pub fn World.shares_full_ceiling(self) -> Bool {
-  var values = Set<Int>()
-  for position, levy in @all_levies() {
-    if levy.is_limited { values.add(@taxable(levy, position)) }
-  }
-
+// The ceiling is full both today and after the outcome, each levy that ends or begins is under it,
+// and all of those under it tax the same value.
+pub fn World.shares_full_ceiling(self, outcome: Outcome) -> Bool {
   ceiling = @ceiling else return false
-  @proposed.is_limited and asked_by(@levies) >= ceiling and values.size == 1
+  before = @in_force(:today)
+  after = @in_force(outcome)
+  changed = (before + after).filter(position => before.has(position) != after.has(position))
+  values = Set.of((@limited(:today) + @limited(outcome)).map(position => @taxable(position)))
+  min(@asked(:today), @asked(outcome)) >= ceiling
+    and changed.all(position => @at(position).is_limited)
+    and values.size <= 1
 }
 
 // Has a test try the drawn ceiling, and ones that are overfull, just full and just short of full.
 pub fn World.with_each_ceiling(self) -> World {
-  asked = asked_by(@levies)
+  asked = Outcome.all.map(outcome => @asked(outcome)).min() else never
   ceiling = each(@ceiling, Micromills.of(asked / 3), Micromills.of(asked), Micromills.of(asked + 1))
   World { ..self, ceiling }
 }
 
-fn PlainLevy.levy(self, position: Int) -> Levy {
-  Levy { name: "{position}", rate: Mills.units(@rate), is_under_ceiling: @is_limited }
+pub fn World.replacing_nothing(self) -> World {
+  World { ..self, levies: @levies.map(levy => PlainLevy { ..levy, fate: :stays }) }
+}
+
+fn PlainLevy.levy(self, name: Int) -> Levy {
+  Levy { name: "{name}", rate: Mills.units(@rate), is_under_ceiling: @is_limited }
 }
 
 pub fn World.area(self) -> TaxArea {
@@ -139,7 +211,7 @@ pub fn World.property(self) -> Property {
   for number, exemption in @exemptions {
     var covers = exemption.places.map(place => Target { district: place.name })
     for position in @covered_positions(exemption) {
-      covers.push(Target { district: @all_levies()[position].place.name, levy: "{position}" })
+      covers.push(Target { district: @at(position).place.name, levy: "{@name(position)}" })
     }
 
     property.exemptions.push(Exemption {
@@ -156,18 +228,33 @@ pub fn World.property(self) -> Property {
 }
 
 pub fn World.proposal(self) -> Proposal {
-  Proposal { district: @proposed.place.name, levy: @proposed.levy(@levies.size) }
+  replaces = @replaced_positions()
+    .map(position => Replaced { levy: "{position}", expires: @levies[position].fate == :expires })
+  Proposal { district: @proposed.place.name, levy: @proposed.levy(@name(@levies.size)), replaces }
 }
 
 fn cents_owed(bill: Bill) -> List<Int> { bill.districts.map(district => district.total.units) }
 
-test "both bills match the model" (world: World) {
+test "both bills match the model" (drawn: World) {
+  world = each(drawn, drawn.replacing_nothing())
   comparison = proposals.compare(world.property(), world.area(), world.proposal())
-  before = world.owed(world.levies)
-  after = world.owed(world.all_levies())
+  before = world.owed(:failed)
+  after = world.owed(:passed)
   expect cents_owed(comparison.without_proposal) == before
   expect cents_owed(comparison.with_proposal) == after
   expect comparison.cost.units == after.sum() - before.sum()
+}
+
+test "a replacement's figures and lost exemptions match the model" (world: World) {
+  comparison = proposals.compare(world.property(), world.area(), world.proposal())
+  expect (comparison.replacement is not none) == world.is_replacing()
+  if comparison.replacement is some(replacement) {
+    today = world.owed(:today)
+    expect cents_owed(replacement.today) == today
+    expect replacement.if_passes.units == world.owed(:passed).sum() - today.sum()
+    expect replacement.if_fails.units == world.owed(:failed).sum() - today.sum()
+    expect replacement.lost_exemptions == world.lost_exemptions()
+  }
 }
 
 test "any one exemption that covers nothing is refused by name" (world: World) {
@@ -181,13 +268,14 @@ test "any one exemption that covers nothing is refused by name" (world: World) {
 }
 
 test "the order of districts, levies and exemptions changes no amount" (world: World) {
-  var property = world.property(), area = world.area()
-  forward = proposals.compare(property, area, world.proposal())
+  var property = world.property(), area = world.area(), proposal = world.proposal()
+  forward = proposals.compare(property, area, proposal)
+  proposal.replaces.reverse()
   property.exemptions.reverse()
   area.districts.reverse()
   for edit district in area.districts { district.levies.reverse() }
 
-  backward = proposals.compare(property, area, world.proposal())
+  backward = proposals.compare(property, area, proposal)
   expect cents_owed(backward.with_proposal) == cents_owed(forward.with_proposal).reversed()
   expect backward.changes == forward.changes.reversed()
 }

@@ -121,17 +121,17 @@ test "a ceiling with the least room left isn't called full" {
 test "rounding is blamed exactly when a full ceiling is shared, and is then the cause" (
   drawn: World,
 ) {
-  var world = drawn.with_each_ceiling()
+  var world = drawn.replacing_nothing().with_each_ceiling()
   world.value = each(drawn.value, 30_000_000)  // A tiny value would seldom have a cost.
   world.exemptions.truncate(each(drawn.exemptions.size, 1, 0))
 
   comparison = levy_bill.compare(world.property(), world.area(), world.proposal())
   report = render(world.property(), world.area(), world.proposal(), comparison)
   is_blamed = report.contains("rounding")
-  expect is_blamed == (comparison.cost != 0 and world.shares_full_ceiling())
+  expect is_blamed == (comparison.cost != 0 and world.shares_full_ceiling(:passed))
   if is_blamed {
     expect report.contains(" this year's bill.\n{rounding_line}\n")
-    expect world.has_equal_unrounded_bills()
+    expect world.equals_today_unrounded(:passed)
   }
 }
 
@@ -171,7 +171,8 @@ fn expect_bill(section: Str, bill: Bill) {
   expect next_words(edit rows) is ["Total", total] and read_units(total, 2) == bill.total.units
 }
 
-test "the tables read back as the comparison" (world: World) {
+test "the tables read back as the comparison" (drawn: World) {
+  world = drawn.replacing_nothing()
   comparison = levy_bill.compare(world.property(), world.area(), world.proposal())
   report = render(world.property(), world.area(), world.proposal(), comparison)
   sections = report.split_text("\n\n").list()
