@@ -1,5 +1,5 @@
 // These tests run the real main on a simulated machine.
-import levy_bill { Comparison }
+import levy_bill { Bill, Comparison }
 import tasks
 import server/scenarios { CommandResult, run_command, start_command }
 import ../samples { house, limited, town }
@@ -132,6 +132,23 @@ fn replacing(name: Str, rate: Str, replaces: Str) -> Text {
 }
 
 const operating_expires = `{ "levy": "Operating", "expires": true }`
+
+const replacement: Str = embed "../../examples/replacement.json"
+const replacement_report: Str = embed "../../examples/replacement.txt"
+
+test "a replacement's report" with scenarios {
+  with_tool(() => {
+    expect run_command("", input: replacement) == CommandResult { stdout: replacement_report }
+  })
+}
+
+test "a replacement's JSON" {
+  document = json.parse(answer(replacement, true))
+  added = document.at("replacement")
+  expect added.at("today").decode<Bill>() == levy_bill.calculate(house(), town())
+  expect added.at("if_passes").json() == "-24.50" and added.at("if_fails").json() == "-900.00"
+  expect added.at("lost_exemptions").decode<List<Text>>() == ["Homestead"]
+}
 
 test "replacing nothing is answered as if `replaces` were left out" {
   question = replacing("Technology", "3", "")

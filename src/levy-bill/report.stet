@@ -1,5 +1,5 @@
 // Writes a comparison for a resident to read.
-import levy_bill { Bill, Comparison, Line, Mills, Property, Proposal, TaxArea, Usd }
+import levy_bill { Bill, Comparison, Line, Mills, Property, Proposal, Replacement, TaxArea, Usd }
 import unicode
 import ../rounding { all_tax_the_same, are_equal_unrounded, full_ceiling_keeps_total }
 
@@ -16,6 +16,17 @@ pub fn render(
   proposal: Proposal,
   comparison: Comparison,
 ) -> Text {
+  if comparison.replacement is some(replacement) {
+    return [
+      assessment(property, replacement.today),
+      "At today's rates\n" + itemize(replacement.today, area),
+      "If it fails\n" + itemize(comparison.without_proposal, area),
+      "If it passes\n" + itemize(comparison.with_proposal, area),
+      "Passing instead of failing, by district\n" + changes(comparison),
+      outcomes(replacement),
+    ].join("\n")
+  }
+
   [
     assessment(property, comparison.without_proposal),
     "Without the proposal\n" + itemize(comparison.without_proposal, area),
@@ -70,14 +81,15 @@ fn lay_out(rows: [Row], alignments: [unicode.Align]) -> Text {
   var output = ""
   for at, line in unicode.format_table(rows.map(row => row.cells()), alignments).lines() {
     row = rows.get(at) else panic("a table has one line for each row")
-
-    // A table of one cell, so that control characters are replaced here too.
-    if row.has_long_name() { output.add(unicode.format_table([[row.name]], [])) }
+    if row.has_long_name() { output.add(printable_line(row.name)) }
     output.add("{line}\n")
   }
 
   output
 }
+
+// A table of one cell, so that control characters are replaced as they are in the other tables.
+fn printable_line(take text: Text) -> Text { unicode.format_table([[text]], []) }
 
 fn Row.has_long_name(self) -> Bool { @name.char_count() > max_name_chars }
 
@@ -103,6 +115,22 @@ fn conclusion(area: TaxArea, proposal: Proposal, comparison: Comparison) -> Text
   if cost == comparison.proposed_tax { return verdict }
   verdict
     + "Its own tax is {dollars(comparison.proposed_tax)}, but the ceiling reduces other levies to make room for it.\n"
+}
+
+fn outcomes(replacement: Replacement) -> Text {
+  var output = "If it passes, you'd pay {against_today(replacement.if_passes)}.\n"
+  output.add("If it fails, you'd pay {against_today(replacement.if_fails)}.\n")
+  for name in replacement.lost_exemptions {
+    output.add(printable_line("The exemption \"{name}\" wouldn't cover the new levy."))
+  }
+
+  output
+}
+
+fn against_today(change: Usd) -> Text {
+  if change == 0 { return "the same as at today's rates" }
+  direction = if change > 0 { "more" } else { "less" }
+  "{dollars(change)} {direction} than at today's rates"
 }
 
 // If the levies under a full ceiling all tax the same value, one more only divides the same total

@@ -1,9 +1,9 @@
-import levy_bill { District, Exemption, Levy, Proposal, Target }
+import levy_bill { District, Exemption, Levy, Proposal, Replaced, Target }
 import ../model { World }
-import ../samples { house, limited, outside, town }
+import ../samples { expiring, for_schools, house, limited, ongoing, outside, town }
 
-fn report_for(property: Property, area: TaxArea, levy: Levy) -> Text {
-  proposal = Proposal { district: "Schools", levy }
+fn report_for(property: Property, area: TaxArea, levy: Levy, replaces: [Replaced] = []) -> Text {
+  proposal = for_schools(levy, replaces)
   render(property, area, proposal, levy_bill.compare(property, area, proposal))
 }
 
@@ -39,6 +39,39 @@ test "limits that the area doesn't have aren't mentioned" {
 test "the cap isn't credited for a value that fell" {
   report = report_for(Property { ..house(), market_value: 150_000 }, town(), outside("New gym", 1))
   expect report.starts_with("Market value $150,000.00\nAssessed at $150,000.00\n")
+}
+
+fn last_section(report: Str) -> List<Str> {
+  (report.split_text("\n\n").last() else panic("a report has sections")).lines()
+}
+
+test "a renewal is compared with today's rates" {
+  report = report_for(house(), town(), limited("Operating", 6), [expiring("Operating")])
+  expect last_section(report) == [
+    "If it passes, you'd pay $88.13 more than at today's rates.",
+    "If it fails, you'd pay $900.00 less than at today's rates.",
+  ]
+}
+
+test "an outcome that changes nothing is called the same as today" {
+  increase = report_for(house(), town(), limited("Operating", 6), [ongoing("Operating")])
+  expect last_section(increase) == [
+    "If it passes, you'd pay $88.13 more than at today's rates.",
+    "If it fails, you'd pay the same as at today's rates.",
+  ]
+
+  renewal = report_for(house(), town(), limited("Operating 2027", 5), [expiring("Operating")])
+  expect last_section(renewal)[0] == "If it passes, you'd pay the same as at today's rates."
+}
+
+test "each lost exemption gets one line, whatever its name holds" {
+  var property = house()
+  property.exemptions.push(Exemption { ..house().exemptions[0], name: "a\n\u{1b}b " })
+  replaces = [expiring("Operating"), ongoing("Bond")]
+  expect last_section(report_for(property, town(), limited("Combined", 5.5), replaces))[2..] == [
+    `The exemption "Homestead" wouldn't cover the new levy.`,
+    "The exemption \"a\u{fffd}\u{fffd}b \" wouldn't cover the new levy.",
+  ]
 }
 
 const rounding_line = "The ceiling is already full, so that change comes only from rounding."
@@ -172,15 +205,20 @@ fn expect_bill(section: Str, bill: Bill) {
 }
 
 test "the tables read back as the comparison" (drawn: World) {
-  world = drawn.replacing_nothing()
+  world = each(drawn, drawn.replacing_nothing())
   comparison = levy_bill.compare(world.property(), world.area(), world.proposal())
   report = render(world.property(), world.area(), world.proposal(), comparison)
-  sections = report.split_text("\n\n").list()
+  var sections = report.split_text("\n\n").list(), heading: Str = "Change by district"
+  if comparison.replacement is some(replacement) {
+    expect_bill(sections.remove(1), replacement.today)
+    heading = "Passing instead of failing, by district"
+  }
+
   expect_bill(sections[1], comparison.without_proposal)
   expect_bill(sections[2], comparison.with_proposal)
 
   var rows = sections[3].lines()
-  expect rows.remove(0) == "Change by district"
+  expect rows.remove(0) == heading
   for change in comparison.changes {
     expect next_words(edit rows) is [name, amount]
       and name == change.district
