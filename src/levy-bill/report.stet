@@ -1,10 +1,14 @@
 // Writes a comparison for a resident to read.
-import levy_bill { Bill, Comparison, Line, Mills, Property, Proposal, Replacement, TaxArea, Usd }
+import levy_bill {
+  Bill, Comparison, Line, Mills, Property, Proposal, Replaced, Replacement, TaxArea, Usd,
+}
 import unicode
 import ../rounding { all_tax_the_same, are_equal_unrounded, full_ceiling_keeps_total }
 
 // A longer name gets a line to itself, or every row of its table would be padded to match it.
 const max_name_chars = 60
+
+const rounding_note = "The ceiling is already full, so that change comes only from rounding.\n"
 
 data Row { name: Text, figures: List<Text> }
 
@@ -23,7 +27,7 @@ pub fn render(
       "If it fails\n" + itemize(comparison.without_proposal, area),
       "If it passes\n" + itemize(comparison.with_proposal, area),
       "Passing instead of failing, by district\n" + changes(comparison),
-      outcomes(replacement),
+      outcomes(area, proposal, comparison, replacement),
     ].join("\n")
   }
 
@@ -108,8 +112,10 @@ fn conclusion(area: TaxArea, proposal: Proposal, comparison: Comparison) -> Text
     "The proposal wouldn't change this year's bill.\n"
   }
 
-  if is_only_rounding(area, proposal, comparison) {
-    verdict.add("The ceiling is already full, so that change comes only from rounding.\n")
+  if passing_is_only_rounding(
+    area, proposal, comparison.without_proposal, comparison.with_proposal,
+  ) {
+    verdict.add(rounding_note)
   }
 
   if cost == comparison.proposed_tax { return verdict }
@@ -117,9 +123,22 @@ fn conclusion(area: TaxArea, proposal: Proposal, comparison: Comparison) -> Text
     + "Its own tax is {dollars(comparison.proposed_tax)}, but the ceiling reduces other levies to make room for it.\n"
 }
 
-fn outcomes(replacement: Replacement) -> Text {
+fn outcomes(
+  area: TaxArea,
+  proposal: Proposal,
+  comparison: Comparison,
+  replacement: Replacement,
+) -> Text {
   var output = "If it passes, you'd pay {against_today(replacement.if_passes)}.\n"
+  if passing_is_only_rounding(area, proposal, replacement.today, comparison.with_proposal) {
+    output.add(rounding_note)
+  }
+
   output.add("If it fails, you'd pay {against_today(replacement.if_fails)}.\n")
+  if failing_is_only_rounding(area, proposal, replacement.today, comparison.without_proposal) {
+    output.add(rounding_note)
+  }
+
   for name in replacement.lost_exemptions {
     output.add(printable_line("The exemption \"{name}\" wouldn't cover the new levy."))
   }
@@ -133,20 +152,44 @@ fn against_today(change: Usd) -> Text {
   "{dollars(change)} {direction} than at today's rates"
 }
 
-// If the levies under a full ceiling all tax the same value, one more only divides the same total
-// another way. If their values differ, it moves mills from one value to another, and that's real.
-fn is_only_rounding(area: TaxArea, proposal: Proposal, comparison: Comparison) -> Bool {
+fn passing_is_only_rounding(area: TaxArea, proposal: Proposal, today: Bill, passed: Bill) -> Bool {
+  proposal.levy.is_under_ceiling
+    and are_under_ceiling(area, proposal.district, proposal.replaces)
+    and differ_under_full_ceiling(area, today, passed)
+}
+
+fn failing_is_only_rounding(area: TaxArea, proposal: Proposal, today: Bill, failed: Bill) -> Bool {
+  expiring = proposal.replaces.filter(replaced => replaced.expires)
+  are_under_ceiling(area, proposal.district, expiring)
+    and differ_under_full_ceiling(area, today, failed)
+}
+
+fn are_under_ceiling(area: TaxArea, home: Str, ended: [Replaced]) -> Bool {
+  names = Set.of(ended.map(replaced => replaced.levy))
+  area.districts.all(district => {
+    district.name != home
+      or district.levies.all(levy => levy.is_under_ceiling or not names.has(levy.name))
+  })
+}
+
+// If the levies under a full ceiling all tax the same value, any others only divide the same total
+// another way. If their values differ, mills move from one value to another, and that's real.
+fn differ_under_full_ceiling(area: TaxArea, today: Bill, later: Bill) -> Bool {
   limit = area.rate_ceiling else return false
-  comparison.cost != 0
-    and proposal.levy.is_under_ceiling
-    and comparison.without_proposal.requested_rate >= limit
-    and shared_taxable(comparison.with_proposal) is not none
+  today.total != later.total
+    and today.requested_rate >= limit
+    and later.requested_rate >= limit
+    and shared_taxable(today) is some(taxable)
+    and shared_taxable(later) == taxable
 }
 
 // Rounding is blamed only when, with no rates or taxes rounded, the two bills would be equal.
 pub proof fn rounding_is_to_blame(property: Property, area: TaxArea, proposal: Proposal) {
   claim if levy_bill.compare(property, area, proposal) returns comparison
-      and is_only_rounding(area, proposal, comparison) {
+      and proposal.replaces.is_empty()
+      and passing_is_only_rounding(
+        area, proposal, comparison.without_proposal, comparison.with_proposal,
+      ) {
     are_equal_unrounded(comparison.without_proposal, comparison.with_proposal, area.rate_ceiling)
   }
 

@@ -1,6 +1,6 @@
 import levy_bill { District, Exemption, Levy, Proposal, Replaced, Target }
-import ../model { World }
-import ../samples { expiring, for_schools, house, limited, ongoing, outside, town }
+import ../model { Outcome, World }
+import ../samples { crowded_town, expiring, for_schools, house, limited, ongoing, outside, town }
 
 fn report_for(property: Property, area: TaxArea, levy: Levy, replaces: [Replaced] = []) -> Text {
   proposal = for_schools(levy, replaces)
@@ -166,6 +166,75 @@ test "rounding is blamed exactly when a full ceiling is shared, and is then the 
     expect report.contains(" this year's bill.\n{rounding_line}\n")
     expect world.equals_today_unrounded(:passed)
   }
+}
+
+test "rounding can explain both outcomes of a renewal" {
+  report =
+    report_for(plain_house(), crowded_town(), limited("Operating", 10), [expiring("Operating")])
+  expect totals(report) == ["$2,999.97", "$3,000.00", "$3,000.00", "$0.00"]
+  expect last_section(report) == [
+    "If it passes, you'd pay $0.03 more than at today's rates.",
+    rounding_line,
+    "If it fails, you'd pay $0.03 more than at today's rates.",
+    rounding_line,
+  ]
+}
+
+test "moving a levy outside a full ceiling isn't blamed on rounding" {
+  report =
+    report_for(plain_house(), crowded_town(), outside("Operating", 5), [ongoing("Operating")])
+  expect last_section(report) == [
+    "If it passes, you'd pay $1,500.03 more than at today's rates.",
+    "If it fails, you'd pay the same as at today's rates.",
+  ]
+}
+
+test "rounding isn't blamed for an outcome that ends a levy outside the ceiling" {
+  var area = crowded_town()
+  area.districts[1].levies.push(outside("Bond", 1))
+  bond = each(ongoing("Bond"), expiring("Bond"))
+  report = report_for(plain_house(), area, limited("Combined", 10), [expiring("Operating"), bond])
+  ending = last_section(report)
+  expect ending[0] == "If it passes, you'd pay $299.97 less than at today's rates."
+  if bond.expires {
+    expect ending[1..] == ["If it fails, you'd pay $299.97 less than at today's rates."]
+  } else {
+    expect ending[1..]
+      == ["If it fails, you'd pay $0.03 more than at today's rates.", rounding_line]
+  }
+}
+
+test "losing a levy that the owner is exempt from isn't blamed on rounding" {
+  property = house_exempt_from(Target { district: "Schools", levy: "Operating" })
+  report = report_for(property, crowded_town(), limited("Operating", 10), [expiring("Operating")])
+  expect last_section(report) == [
+    "If it passes, you'd pay $49.97 less than at today's rates.",
+    "If it fails, you'd pay $100.03 more than at today's rates.",
+  ]
+}
+
+test "a replacement's ending matches the model, and rounding is the cause where it's blamed" (
+  drawn: World,
+) {
+  var world = drawn.with_each_ceiling()
+  if not world.is_replacing() { return }
+  world.value = each(drawn.value, 30_000_000)
+  world.exemptions.truncate(each(drawn.exemptions.size, 1, 0))
+
+  comparison = levy_bill.compare(world.property(), world.area(), world.proposal())
+  report = render(world.property(), world.area(), world.proposal(), comparison)
+  var lines = last_section(report)
+  for (outcome, verb) in [(Outcome.passed, "passes"), (Outcome.failed, "fails")] {
+    change = Usd.units(world.owed(outcome).sum() - world.owed(:today).sum())
+    expect lines.remove(0) == "If it {verb}, you'd pay {against_today(change)}."
+    if change != 0 and world.shares_full_ceiling(outcome) {
+      expect lines.remove(0) == rounding_line
+      expect world.equals_today_unrounded(outcome)
+    }
+  }
+
+  expect lines.map(line => "{line}")
+    == world.lost_exemptions().map(name => "The exemption \"{name}\" wouldn't cover the new levy.")
 }
 
 // Reads a figure such as "-$1,200.50" or "2.4" back, as a count of its smallest unit.
