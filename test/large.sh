@@ -27,3 +27,25 @@ grep -qF '"cost": 250000000.00' report.json
 echo 3 | diff - code
 grep -qF 'Market value' first_line
 grep -qF 'the output is incomplete' err
+
+# One levy replaces 10,000 of a thousandth of a mill each, and half of those expire. Each has an
+# exemption of its own, which is lost. "All" names every one, and so is carried over.
+awk 'BEGIN {
+  printf "{\"property\":{\"market_value\":4000000,\"exemptions\":["
+  for (i = 0; i < 10000; i++)
+    printf "{\"name\":\"e%d\",\"takes_off\":{\"percent\":25},\"covers\":[{\"district\":\"d\",\"levy\":\"l%d\"}]},", i, i
+  printf "{\"name\":\"All\",\"takes_off\":{\"percent\":50},\"covers\":["
+  for (i = 0; i < 10000; i++) printf "%s{\"district\":\"d\",\"levy\":\"l%d\"}", (i ? "," : ""), i
+  printf "]}]},\"area\":{\"districts\":[{\"name\":\"d\",\"levies\":["
+  for (i = 0; i < 10000; i++)
+    printf "%s{\"name\":\"l%d\",\"rate\":0.001,\"is_under_ceiling\":true}", (i ? "," : ""), i
+  printf "]}]},\"proposal\":{\"district\":\"d\",\"levy\":{\"name\":\"New\",\"rate\":10,\"is_under_ceiling\":true},\"replaces\":["
+  for (i = 0; i < 10000; i++)
+    printf "%s{\"levy\":\"l%d\",\"expires\":%s}", (i ? "," : ""), i, (i % 2 ? "true" : "false")
+  printf "]}}"
+}' > replacement.json
+
+"$PROGRAM" replacement.json > report
+grep -qF "If it passes, you'd pay \$10,000.00 more than" report
+grep -qF "If it fails, you'd pay \$5,000.00 less than" report
+test "$(grep -c "wouldn't cover the new levy" report)" = 10000
