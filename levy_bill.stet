@@ -56,12 +56,15 @@ pub fn compare(property: Property, area: TaxArea, proposal: Proposal) -> Compari
 
 // Returns a single bill, after the same check on names as `compare` makes.
 pub fn calculate(property: Property, area: TaxArea) -> Bill fails NameError | TooLarge {
-  spec has_valid_names = names.are_valid(area.districts, property.exemptions)
+  spec has_valid_names = names.are_valid(area.districts, property.exemptions, [])
 
   claim if succeeds { bills.is_bill_for(result, property, area) }
   claim succeeds == (has_valid_names and not bills.is_too_large(property, area))
   claim (fails NameError(_)) == not has_valid_names
-  claim if fails NameError(error) { names.is_true_of(error, area.districts, property.exemptions) }
+  claim if fails NameError(error) {
+    names.is_true_of(error, area.districts, property.exemptions, [])
+  }
+
   claim terminates
 
   // No exemption is lost: each names a district or a levy that's there.

@@ -204,7 +204,7 @@ internal spec fn basis_of(bill: Bill, property: Property, area: TaxArea) -> Basi
   }
 }
 
-spec fn tax_cents(district: Str, levy: Levy, basis: Basis) -> Int {
+internal spec fn tax_cents(district: Str, levy: Levy, basis: Basis) -> Int {
   claim result >= 0
 
   taxable = taxable_cents(basis.assessed, basis.exemptions, district, levy.name)

@@ -3,7 +3,7 @@
 import unicode { name_key }
 import ./areas { District, Levy }
 import ./exemptions { Exemption, Target }
-import ./replacements { Replaced }
+import ./replacements { Replaced, is_among }
 
 pub type NameError =
   | repeated_district(Text)
@@ -38,13 +38,13 @@ pub NameError is Shown {
 
 // An exemption may also name one of the `replaced` levies, which the districts no longer list.
 pub fn check(districts: [District], exemptions: [Exemption], replaced: [Target] = []) {
-  claim succeeds == are_valid(districts, exemptions)
-  claim if fails NameError(error) { is_true_of(error, districts, exemptions) }
+  claim succeeds == are_valid(districts, exemptions, replaced)
+  claim if fails NameError(error) { is_true_of(error, districts, exemptions, replaced) }
 
   levies_by_district = index_levies(districts)
   var seen = Set<Text>()
   for at, exemption in exemptions {
-    invariant are_valid(districts, exemptions[..at])
+    invariant are_valid(districts, exemptions[..at], replaced)
     invariant every key: Text {
       seen.has(key) == (exemptions[..at].count(earlier => name_key(earlier.name) == key) > 0)
     }
@@ -65,10 +65,18 @@ pub fn check(districts: [District], exemptions: [Exemption], replaced: [Target] 
 // The district is as it's listed today. Its levies are checked for repeats here, since `check`
 // won't see the ones that are replaced.
 pub fn check_replaced(district: District, replaces: [Replaced]) {
+  claim succeeds == can_replace(district, replaces)
+  claim if fails NameError(error) { is_true_of_replaced(error, district, replaces) }
+
   if replaces.is_empty() { return }
   levies = levy_names(district)
   var seen = Set<Text>()
-  for replaced in replaces {
+  for at, replaced in replaces {
+    invariant are_listed_once(district.levies, replaces[..at])
+    invariant every name: Text {
+      seen.has(name) == (replaces[..at].count(earlier => earlier.levy == name) > 0)
+    }
+
     if not levies.has(replaced.levy) {
       fail NameError.unknown_replaced_levy(district.name, replaced.levy)
     }
@@ -80,7 +88,7 @@ pub fn check_replaced(district: District, replaces: [Replaced]) {
 fn index_levies(districts: [District]) -> Map<Text, Set<Text>> {
   claim succeeds == has_no_repeats(districts)
   claim if succeeds { is_index_of(result, districts) }
-  claim if fails NameError(error) { is_true_of(error, districts, []) }
+  claim if fails NameError(error) { is_true_of(error, districts, [], []) }
 
   var index = Map<Text, Set<Text>>(), seen = Set<Text>()
   for at, district in districts {
@@ -99,7 +107,7 @@ fn index_levies(districts: [District]) -> Map<Text, Set<Text>> {
 fn levy_names(district: District) -> Set<Text> {
   claim succeeds == are_distinct_levies(district.levies)
   claim if succeeds { are_names_of(result, district.levies) }
-  claim if fails NameError(error) { is_true_of(error, [district], []) }
+  claim if fails NameError(error) { is_true_of(error, [district], [], []) }
 
   var names = Set<Text>(), seen = Set<Text>()
   for at, levy in district.levies {
@@ -115,14 +123,28 @@ fn levy_names(district: District) -> Set<Text> {
   names
 }
 
-// Nothing is listed twice, each exemption covers something, and all that it covers is there.
-pub spec fn are_valid(districts: [District], exemptions: [Exemption]) -> Bool {
+// Nothing is listed twice, each exemption covers something, and all that it covers is there or
+// was replaced.
+pub spec fn are_valid(districts: [District], exemptions: [Exemption], replaced: [Target]) -> Bool {
   has_no_repeats(districts)
     and are_distinct_exemptions(exemptions)
     and every exemption in exemptions {
-      exemption.covers.size > 0
-        and every target in exemption.covers { has_target(districts, target) }
+      exemption.covers.size > 0 and every target in exemption.covers {
+        has_target(districts, target) or replaced.has(target)
+      }
     }
+}
+
+pub spec fn can_replace(district: District, replaces: [Replaced]) -> Bool {
+  replaces.size == 0
+    or (are_distinct_levies(district.levies) and are_listed_once(district.levies, replaces))
+}
+
+// Each replaced levy is one of these, and none is replaced twice.
+pub spec fn are_listed_once(levies: [Levy], replaces: [Replaced]) -> Bool {
+  every i, replaced in replaces {
+    has_levy(levies, replaced.levy) and every j in 0..i { replaces[j].levy != replaced.levy }
+  }
 }
 
 // A person would read these as one name. They differ at most in case, in spaces at their ends, or
@@ -165,7 +187,12 @@ pub spec fn has_levy(levies: [Levy], name: Str) -> Bool {
 
 // The mistake that an error describes is really there. These lists hold no proposal, so an error
 // that blames one is never true of them.
-pub spec fn is_true_of(error: NameError, districts: [District], exemptions: [Exemption]) -> Bool {
+pub spec fn is_true_of(
+  error: NameError,
+  districts: [District],
+  exemptions: [Exemption],
+  replaced: [Target],
+) -> Bool {
   match error {
     :repeated_district(name) => districts.count(district => is_same_name(district.name, name)) > 1
     :repeated_levy(home, name) => any district in districts {
@@ -181,12 +208,28 @@ pub spec fn is_true_of(error: NameError, districts: [District], exemptions: [Exe
       }
     :unknown_exempt_levy(name, district, levy) => any exemption in exemptions {
       exemption.name == name and any target in exemption.covers {
-        target.district == district and target.levy == levy and not has_target(districts, target)
+        target.district == district
+          and target.levy == levy
+          and not has_target(districts, target)
+          and not replaced.has(target)
       }
     }
     :exemption_covers_nothing(name) => any exemption in exemptions {
       exemption.name == name and exemption.covers.size == 0
     }
+  }
+}
+
+pub spec fn is_true_of_replaced(
+  error: NameError,
+  district: District,
+  replaces: [Replaced],
+) -> Bool {
+  replaces.size > 0 and match error {
+    :unknown_replaced_levy(home, name) =>
+      home == district.name and is_among(name, replaces) and not has_levy(district.levies, name)
+    :repeated_replaced_levy(name) => replaces.count(replaced => replaced.levy == name) > 1
+    else => is_true_of(error, [district], [], [])
   }
 }
 

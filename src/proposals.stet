@@ -7,14 +7,17 @@ import json { Json }
 import ./areas { District, Levy, TaxArea }
 import ./bills {
   Basis, Bill, DistrictBill, Line, Property, all_rate_units, basis_of, is_bill_for,
-  is_district_bill_for, is_line_for, is_too_large,
+  is_district_bill_for, is_line_for, is_too_large, tax_cents,
 }
-import ./ceiling { billed_units, requested_units }
-import ./exemptions { Exemption, Target }
+import ./ceiling { billed_units, requested_by, requested_units }
+import ./exemptions { Exemption, Target, is_covered, taxable_cents }
 import ./names {
-  NameError, are_distinct_exemptions, has_district, has_no_repeats, has_target, is_same_name,
+  NameError, are_distinct_exemptions, are_distinct_levies, are_listed_once, can_replace,
+  has_district, has_levy, has_no_repeats, has_target, is_same_name,
 }
-import ./replacements { Replaced, carry_exemptions, without_levies }
+import ./replacements {
+  Replaced, carry_exemptions, is_among, is_carried, is_changed, staying, without_levies,
+}
 import ./units { Amount, Usd }
 
 // A new levy for one of the area's districts, which may take the place of some of that district's.
@@ -42,13 +45,29 @@ pub data Change { district: Text, amount: Usd }
 // An exemption may name the proposed levy, or a replaced one. Fails with a NameError, or with
 // TooLarge.
 pub fn compare(property: Property, area: TaxArea, proposal: Proposal) -> Comparison {
-  claim if succeeds { is_bill_for(result.without_proposal, property, area) }
   claim if succeeds {
     area.districts.find_where(district => district.name == proposal.district) is some(home)
-      and is_bill_for(result.with_proposal, property, with_levy(area, home, proposal.levy))
+      and is_bill_for(result.without_proposal, property, area_if_fails(area, home, proposal))
+      and is_bill_for(
+        result.with_proposal,
+        property_if_passes(property, proposal),
+        area_if_passes(area, home, proposal),
+      )
       and result.with_proposal.districts[home].lines.last() is some(line)
       and line.levy == proposal.levy
       and result.proposed_tax == line.tax
+  }
+
+  // Only a replacement is compared with today's rates. Any other proposal leaves those if it fails.
+  claim if succeeds {
+    if result.replacement is some(replacement) {
+      proposal.replaces.size > 0
+        and is_bill_for(replacement.today, property, area)
+        and replacement.if_passes == result.with_proposal.total - replacement.today.total
+        and replacement.if_fails == result.without_proposal.total - replacement.today.total
+    } else {
+      proposal.replaces.size == 0 and is_bill_for(result.without_proposal, property, area)
+    }
   }
 
   // The cost is the difference between the bills, and the districts' changes add up to it.
@@ -64,12 +83,21 @@ pub fn compare(property: Property, area: TaxArea, proposal: Proposal) -> Compari
     result.cost.units == result.changes.sum(change => change.amount.units)
   }
 
-  // A proposal never raises another levy's tax, so it never costs more than its own.
+  // Passing raises another levy's tax, or costs more than its own, only if it leaves less asked
+  // under the ceiling.
   claim if succeeds {
-    spares_others(result.without_proposal, result.with_proposal, proposal.levy)
+    spares_others(result.without_proposal, result.with_proposal, proposal)
   }
 
-  claim if succeeds { result.cost <= result.proposed_tax }
+  claim if succeeds and result.cost > result.proposed_tax {
+    result.with_proposal.requested_rate < result.without_proposal.requested_rate
+  }
+
+  // That takes ending a levy that wasn't expiring.
+  claim if succeeds and every replaced in proposal.replaces { replaced.expires } {
+    result.with_proposal.requested_rate.units
+      == result.without_proposal.requested_rate.units + added_request(proposal.levy)
+  }
 
   // No exemption is lost: each names a district or a levy that's there or is proposed.
   claim if succeeds {
@@ -85,11 +113,21 @@ pub fn compare(property: Property, area: TaxArea, proposal: Proposal) -> Compari
   claim (fails NameError(_)) == not has_valid_names(area.districts, property.exemptions, proposal)
   claim if area.districts.find_where(district => district.name == proposal.district) is some(home) {
     if fails NameError(error) {
-      names.is_true_of(error, with_levy(area, home, proposal.levy).districts, property.exemptions)
+      names.is_true_of_replaced(error, area.districts[home], proposal.replaces)
+        or names.is_true_of(
+          error,
+          area_if_passes(area, home, proposal).districts,
+          property.exemptions,
+          proposal.replaced_targets(),
+        )
     } else {
       fails
         == (is_too_large(property, area)
-          or is_too_large(property, with_levy(area, home, proposal.levy)))
+          or is_too_large(property, area_if_fails(area, home, proposal))
+          or is_too_large(
+            property_if_passes(property, proposal),
+            area_if_passes(area, home, proposal),
+          ))
     }
   } else {
     fails NameError(:unknown_proposal_district(name)) and name == proposal.district
@@ -104,18 +142,33 @@ pub fn compare(property: Property, area: TaxArea, proposal: Proposal) -> Compari
   home = area.districts.find_where(district => district.name == proposal.district)
     else fail NameError.unknown_proposal_district(proposal.district)
   names.check_replaced(area.districts[home], proposal.replaces)
-  changed = area_if_passes(area, home, proposal)
-  proof names_carry_over(area, changed, home, property.exemptions, proposal)
-  names.check(changed.districts, property.exemptions, proposal.replaced_targets())
+  failed = area_if_fails(area, home, proposal)
+  passed = area_if_passes(area, home, proposal)
+  replaced = proposal.replaced_targets()
+  proof names_carry_over(area, passed, home, property.exemptions, proposal, replaced)
+  names.check(passed.districts, property.exemptions, replaced)
   prove every exemption in property.exemptions {
     has_target(area.districts, exemption.covers[0]) or exemption.covers[0] == target_of(proposal)
   }
 
-  proof rates_grow(area.districts, changed.districts, home, proposal.levy)
-  before = bills.calculate(property, area_if_fails(area, home, proposal))
-  after = bills.calculate(property_if_passes(property, proposal), changed)
+  proof rates_change(area, failed, home, expiring_in(proposal), [])
+  proof rates_change(area, passed, home, proposal.replaces, [proposal.levy])
+  carried = property_if_passes(property, proposal)
+  before = bills.calculate(property, failed)
+  after = bills.calculate(carried, passed)
   proposed = after.districts[home].lines.last() else never
-  proof proposal_spares_others(before, after, property, area, changed, home, proposal.levy)
+  proof proposal_spares_others(
+    before,
+    after,
+    property,
+    carried,
+    area,
+    failed,
+    passed,
+    home,
+    expiring_in(proposal),
+    proposal,
+  )
 
   Comparison {
     changes: changes_between(before, after),
@@ -143,7 +196,12 @@ pub proof fn zero_is_compared_as_none(
 
   bills.zero_is_billed_as_none(zero, blank, area)
   if area.districts.find_where(district => district.name == proposal.district) is some(home) {
-    bills.zero_is_billed_as_none(zero, blank, with_levy(area, home, proposal.levy))
+    bills.zero_is_billed_as_none(zero, blank, area_if_fails(area, home, proposal))
+    bills.zero_is_billed_as_none(
+      property_if_passes(zero, proposal),
+      property_if_passes(blank, proposal),
+      area_if_passes(area, home, proposal),
+    )
   }
 }
 
@@ -178,33 +236,43 @@ fn lost_exemptions(property: Property, proposal: Proposal) -> List<Text> {
 fn Proposal.target(self) -> Target { Target { district: @district, levy: @levy.name } }
 
 fn Proposal.replaced_targets(self) -> List<Target> {
+  claim are_replaced_targets(result, self)
+
   @replaces.map(replaced => Target { district: @district, levy: replaced.levy })
 }
 
-fn area_if_fails(area: TaxArea, home: Int, proposal: Proposal) -> TaxArea {
+internal fn area_if_fails(area: TaxArea, home: Int, proposal: Proposal) -> TaxArea {
   require 0 <= home < area.districts.size
+  claim is_changed(result, area, home, expiring_in(proposal), [])
+  claim if proposal.replaces.is_empty() { result == area }
 
   without_levies(area, home, proposal.replaces.filter(replaced => replaced.expires))
 }
 
-fn area_if_passes(area: TaxArea, home: Int, proposal: Proposal) -> TaxArea {
+internal fn area_if_passes(area: TaxArea, home: Int, proposal: Proposal) -> TaxArea {
   require 0 <= home < area.districts.size
+  claim is_changed(result, area, home, proposal.replaces, [proposal.levy])
 
-  with_levy(without_levies(area, home, proposal.replaces), home, proposal.levy)
+  var passed = without_levies(area, home, proposal.replaces)
+  passed.districts[home].levies.push(proposal.levy)
+  passed
 }
 
-fn property_if_passes(property: Property, proposal: Proposal) -> Property {
-  carry_exemptions(property, proposal.replaced_targets(), proposal.target())
-}
+internal fn property_if_passes(property: Property, proposal: Proposal) -> Property {
+  claim result.market_value == property.market_value
+  claim result.last_assessment == property.last_assessment
+  claim are_after_passing(result.exemptions, property.exemptions, proposal)
+  claim if proposal.replaces.is_empty() { result == property }
 
-// Returns the area with one more levy, at the end of the district at `home`.
-internal fn with_levy(take area: TaxArea, home: Int, levy: Levy) -> TaxArea {
-  require 0 <= home < area.districts.size
-  claim is_with_levy(result, area, home, levy)
+  replaced = proposal.replaced_targets()
+  carried = carry_exemptions(property, replaced, proposal.target())
+  prove every i, exemption in property.exemptions {
+    is_after_passing(carried.exemptions[i], exemption, proposal)
+  } by {
+    exemption_is_carried(carried.exemptions[i], exemption, proposal, replaced)
+  }
 
-  var changed = area
-  changed.districts[home].levies.push(levy)
-  changed
+  carried
 }
 
 fn changes_between(before: Bill, after: Bill) -> List<Change> {
@@ -225,8 +293,8 @@ fn changes_between(before: Bill, after: Bill) -> List<Change> {
   changes
 }
 
-// Nothing is listed twice, the proposal is a new levy of a known district, and each exemption
-// covers something, but only what's there or what's proposed.
+// Nothing is listed twice, the proposal is a new levy of a known district that has the ones it
+// replaces, and each exemption covers something, but only what's there or what's proposed.
 spec fn has_valid_names(
   districts: [District],
   exemptions: [Exemption],
@@ -235,7 +303,7 @@ spec fn has_valid_names(
   has_no_repeats(districts)
     and are_distinct_exemptions(exemptions)
     and has_district(districts, proposal.district)
-    and is_new(proposal, districts)
+    and fits_district(proposal, districts)
     and every exemption in exemptions {
       exemption.covers.size > 0 and every target in exemption.covers {
         has_target(districts, target) or target == target_of(proposal)
@@ -243,11 +311,18 @@ spec fn has_valid_names(
     }
 }
 
-spec fn is_new(proposal: Proposal, districts: [District]) -> Bool {
+spec fn fits_district(proposal: Proposal, districts: [District]) -> Bool {
   every district in districts {
     if district.name == proposal.district {
-      every levy in district.levies { not is_same_name(levy.name, proposal.levy.name) }
+      are_listed_once(district.levies, proposal.replaces)
+        and has_new_name(proposal, district.levies)
     }
+  }
+}
+
+spec fn has_new_name(proposal: Proposal, levies: [Levy]) -> Bool {
+  every levy in levies {
+    is_among(levy.name, proposal.replaces) or not is_same_name(levy.name, proposal.levy.name)
   }
 }
 
@@ -255,15 +330,50 @@ spec fn target_of(proposal: Proposal) -> Target {
   Target { district: proposal.district, levy: proposal.levy.name }
 }
 
-spec fn is_with_levy(changed: TaxArea, area: TaxArea, home: Int, levy: Levy) -> Bool {
-  changed.assessment_cap == area.assessment_cap
-    and changed.rate_ceiling == area.rate_ceiling
-    and changed.districts.size == area.districts.size
-    and every i, district in area.districts {
-      changed.districts[i].name == district.name
-        and changed.districts[i].levies
-          == if i == home { district.levies + [levy] } else { district.levies }
-    }
+spec fn are_replaced_targets(targets: [Target], proposal: Proposal) -> Bool {
+  targets.size == proposal.replaces.size and every i, replaced in proposal.replaces {
+    targets[i] == Target { district: proposal.district, levy: replaced.levy }
+  }
+}
+
+pub spec fn expiring_in(proposal: Proposal) -> [Replaced] {
+  proposal.replaces.filter(replaced => replaced.expires)
+}
+
+spec fn is_replaced(district: Str, levy: Str, proposal: Proposal) -> Bool {
+  district == proposal.district and is_among(levy, proposal.replaces)
+}
+
+spec fn added_request(levy: Levy) -> Int {
+  if levy.is_under_ceiling { levy.rate.units } else { 0 }
+}
+
+// The exemption names the whole district, the new levy, or every levy that's replaced.
+spec fn covers_new_levy(exemption: Exemption, proposal: Proposal) -> Bool {
+  exemption.covers.has(Target { district: proposal.district })
+    or exemption.covers.has(target_of(proposal))
+    or (proposal.replaces.size > 0 and every replaced in proposal.replaces {
+      exemption.covers.has(Target { district: proposal.district, levy: replaced.levy })
+    })
+}
+
+// These are the same exemptions, and differ only in whether they cover the new levy.
+internal spec fn are_after_passing(
+  carried: [Exemption],
+  exemptions: [Exemption],
+  proposal: Proposal,
+) -> Bool {
+  carried.size == exemptions.size
+    and every i, exemption in exemptions { is_after_passing(carried[i], exemption, proposal) }
+}
+
+spec fn is_after_passing(carried: Exemption, exemption: Exemption, proposal: Proposal) -> Bool {
+  carried.name == exemption.name
+    and carried.takes_off == exemption.takes_off
+    and (carried.covers == exemption.covers
+      or carried.covers == exemption.covers + [target_of(proposal)])
+    and is_covered(carried, proposal.district, proposal.levy.name)
+      == covers_new_levy(exemption, proposal)
 }
 
 spec fn are_changes(changes: [Change], before: Bill, after: Bill) -> Bool {
@@ -273,20 +383,31 @@ spec fn are_changes(changes: [Change], before: Bill, after: Bill) -> Bool {
   }
 }
 
-spec fn spares_others(before: Bill, after: Bill, proposed: Levy) -> Bool {
+// Each levy that isn't replaced is still on the bill, and is spared.
+spec fn spares_others(before: Bill, after: Bill, proposal: Proposal) -> Bool {
+  added = after.requested_rate.units - before.requested_rate.units
   before.districts.size == after.districts.size and every i, district in before.districts {
-    spares_lines(district.lines, after.districts[i].lines, proposed)
+    spares_lines(district, after.districts[i], proposal, added)
   }
 }
 
-// Each line is still there, with no more tax. It can change only if it shares the ceiling with the
-// proposed levy.
-spec fn spares_lines(before: [Line], after: [Line], proposed: Levy) -> Bool {
-  before.size <= after.size and every i, line in before { spares_line(line, after[i], proposed) }
+spec fn spares_lines(
+  before: DistrictBill,
+  after: DistrictBill,
+  proposal: Proposal,
+  added: Int,
+) -> Bool {
+  every line in before.lines {
+    is_replaced(before.name, line.levy.name, proposal)
+      or any kept in after.lines { spares_line(line, kept, added) }
+  }
 }
 
-spec fn spares_line(before: Line, after: Line, proposed: Levy) -> Bool {
+// `added` is how much more is asked under the ceiling. A tax can rise only if that's negative, and
+// a line can change only if it's under the ceiling and that isn't 0.
+spec fn spares_line(before: Line, after: Line, added: Int) -> Bool {
   after.levy == before.levy
-    and after.tax <= before.tax
-    and (after == before or (before.levy.is_under_ceiling and proposed.is_under_ceiling))
+    and after.taxable == before.taxable
+    and (after.tax <= before.tax or added < 0)
+    and (after == before or (before.levy.is_under_ceiling and added != 0))
 }

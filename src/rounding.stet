@@ -2,44 +2,122 @@
 part proofs/rounding
 
 import ./areas { District, Levy, TaxArea }
-import ./bills { Basis, Bill, DistrictBill, Line, Property, basis_of, is_district_bill_for }
+import ./bills {
+  Basis, Bill, DistrictBill, Line, Property, basis_of, is_bill_for, is_district_bill_for,
+}
 import ./ceiling { requested_by, requested_units }
-import ./proposals { Proposal, compare, rates_grow, with_levy }
+import ./exemptions { taxable_cents }
+import ./proposals {
+  Proposal, area_if_fails, area_if_passes, compare, expiring_in, keeps_taxable, property_if_passes,
+  taxable_is_kept,
+}
+import ./replacements { Replaced, is_among, is_changed, staying }
 import ./units { Rate, Usd }
 
-// If a proposal joins a full ceiling, where every levy has the same taxable value, nothing but
-// rounding can change the bill.
-pub proof fn full_ceiling_keeps_total(
+// If passing only ends and begins levies under a ceiling that stays full, where every levy has the
+// same taxable value, nothing but rounding can change the bill from today's.
+pub proof fn passing_keeps_total(
   property: Property,
   area: TaxArea,
   proposal: Proposal,
+  today: Bill,
   taxable: Usd,
 ) {
+  require is_bill_for(today, property, area)
   claim if compare(property, area, proposal) returns comparison
-      and area.rate_ceiling is some(limit)
       and proposal.levy.is_under_ceiling
-      and comparison.without_proposal.requested_rate >= limit
-      and all_tax_the_same(comparison.with_proposal.districts, taxable) {
-    are_equal_unrounded(comparison.without_proposal, comparison.with_proposal, limit)
+      and end_under_ceiling(area, proposal.district, proposal.replaces)
+      and share_full_ceiling(today, comparison.with_proposal, area.rate_ceiling, taxable) {
+    are_equal_unrounded(today, comparison.with_proposal, area.rate_ceiling)
   }
 
   if compare(property, area, proposal) returns comparison
       and area.districts.find_where(district => district.name == proposal.district) is some(home)
       and proposal.levy.is_under_ceiling
-      and all_tax_the_same(comparison.with_proposal.districts, taxable) {
-    before = comparison.without_proposal
-    after = comparison.with_proposal
-    changed = with_levy(area, home, proposal.levy)
-    rates_grow(area.districts, changed.districts, home, proposal.levy)
-    prove every i in 0..before.districts.size {
-      is_extended(before.districts[i].lines, after.districts[i].lines)
+      and end_under_ceiling(area, proposal.district, proposal.replaces)
+      and share_full_ceiling(today, comparison.with_proposal, area.rate_ceiling, taxable) {
+    later = comparison.with_proposal
+    carried = property_if_passes(property, proposal)
+    passed = area_if_passes(area, home, proposal)
+    was = basis_of(today, property, area)
+    now = basis_of(later, carried, passed)
+    prove every i, district in area.districts {
+      every levy in district.levies {
+        (i == home and is_among(levy.name, proposal.replaces))
+          or keeps_taxable(district.name, levy, was, now)
+      }
+    } by {
+      prove i == home or district.name != proposal.district
+      taxable_is_kept(was, now, proposal, district.name, levy.name)
     }
 
-    outside_is_unchanged(before.districts, after.districts)
-    prove all_tax_the_same(before.districts, taxable)
-    districts_ask(before.districts, area.districts, basis_of(before, property, area), taxable)
-    districts_ask(after.districts, changed.districts, basis_of(after, property, changed), taxable)
+    full_ceiling_keeps_total(
+      today,
+      later,
+      property,
+      carried,
+      area,
+      passed,
+      home,
+      proposal.replaces,
+      [proposal.levy],
+      taxable,
+    )
   }
+}
+
+// The same holds of failing, which ends the levies that expire.
+pub proof fn failing_keeps_total(
+  property: Property,
+  area: TaxArea,
+  proposal: Proposal,
+  today: Bill,
+  taxable: Usd,
+) {
+  require is_bill_for(today, property, area)
+  claim if compare(property, area, proposal) returns comparison
+      and end_under_ceiling(area, proposal.district, expiring_in(proposal))
+      and share_full_ceiling(today, comparison.without_proposal, area.rate_ceiling, taxable) {
+    are_equal_unrounded(today, comparison.without_proposal, area.rate_ceiling)
+  }
+
+  if compare(property, area, proposal) returns comparison
+      and area.districts.find_where(district => district.name == proposal.district) is some(home)
+      and end_under_ceiling(area, proposal.district, expiring_in(proposal))
+      and share_full_ceiling(today, comparison.without_proposal, area.rate_ceiling, taxable) {
+    later = comparison.without_proposal
+    failed = area_if_fails(area, home, proposal)
+    ended = expiring_in(proposal)
+    full_ceiling_keeps_total(
+      today,
+      later,
+      property,
+      property,
+      area,
+      failed,
+      home,
+      ended,
+      [],
+      taxable,
+    )
+  }
+}
+
+// Each of these levies of the district named `home` is under the ceiling.
+pub spec fn end_under_ceiling(area: TaxArea, home: Str, ended: [Replaced]) -> Bool {
+  every district in area.districts {
+    every levy in district.levies {
+      if district.name == home and is_among(levy.name, ended) { levy.is_under_ceiling }
+    }
+  }
+}
+
+pub spec fn share_full_ceiling(today: Bill, later: Bill, ceiling: Rate?, taxable: Usd) -> Bool {
+  ceiling is some(limit)
+    and today.requested_rate >= limit
+    and later.requested_rate >= limit
+    and all_tax_the_same(today.districts, taxable)
+    and all_tax_the_same(later.districts, taxable)
 }
 
 // Every levy under the ceiling has this taxable value.

@@ -3,7 +3,10 @@ import levy_bill {
   Bill, Comparison, Line, Mills, Property, Proposal, Replaced, Replacement, TaxArea, Usd,
 }
 import unicode
-import ../rounding { all_tax_the_same, are_equal_unrounded, full_ceiling_keeps_total }
+import ../rounding {
+  all_tax_the_same, are_equal_unrounded, end_under_ceiling, failing_keeps_total,
+  passing_keeps_total,
+}
 
 // A longer name gets a line to itself, or every row of its table would be padded to match it.
 const max_name_chars = 60
@@ -165,6 +168,8 @@ fn failing_is_only_rounding(area: TaxArea, proposal: Proposal, today: Bill, fail
 }
 
 fn are_under_ceiling(area: TaxArea, home: Str, ended: [Replaced]) -> Bool {
+  claim result == end_under_ceiling(area, home, ended)
+
   names = Set.of(ended.map(replaced => replaced.levy))
   area.districts.all(district => {
     district.name != home
@@ -186,16 +191,32 @@ fn differ_under_full_ceiling(area: TaxArea, today: Bill, later: Bill) -> Bool {
 // Rounding is blamed only when, with no rates or taxes rounded, the two bills would be equal.
 pub proof fn rounding_is_to_blame(property: Property, area: TaxArea, proposal: Proposal) {
   claim if levy_bill.compare(property, area, proposal) returns comparison
-      and proposal.replaces.is_empty()
-      and passing_is_only_rounding(
-        area, proposal, comparison.without_proposal, comparison.with_proposal,
+      and passing_is_only_rounding(area, proposal, today_in(comparison), comparison.with_proposal) {
+    are_equal_unrounded(today_in(comparison), comparison.with_proposal, area.rate_ceiling)
+  }
+
+  claim if levy_bill.compare(property, area, proposal) returns comparison
+      and failing_is_only_rounding(
+        area,
+        proposal,
+        today_in(comparison),
+        comparison.without_proposal,
       ) {
-    are_equal_unrounded(comparison.without_proposal, comparison.with_proposal, area.rate_ceiling)
+    are_equal_unrounded(today_in(comparison), comparison.without_proposal, area.rate_ceiling)
   }
 
   if levy_bill.compare(property, area, proposal) returns comparison
-      and shared_taxable(comparison.with_proposal) is some(taxable) {
-    full_ceiling_keeps_total(property, area, proposal, taxable)
+      and shared_taxable(today_in(comparison)) is some(taxable) {
+    passing_keeps_total(property, area, proposal, today_in(comparison), taxable)
+    failing_keeps_total(property, area, proposal, today_in(comparison), taxable)
+  }
+}
+
+spec fn today_in(comparison: Comparison) -> Bill {
+  if comparison.replacement is some(replacement) {
+    replacement.today
+  } else {
+    comparison.without_proposal
   }
 }
 

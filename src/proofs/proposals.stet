@@ -1,83 +1,196 @@
-// What adding one levy to an area does to its names and its bill.
+// What ending some of an area's levies, and adding one, does to its names and its bill.
 part of proposals
 
 // Checking the names of the changed area is the same as checking those of the question.
 proof fn names_carry_over(
   area: TaxArea,
-  changed: TaxArea,
+  passed: TaxArea,
   home: Int,
   exemptions: [Exemption],
   proposal: Proposal,
+  replaced: [Target],
 ) {
   require 0 <= home < area.districts.size, area.districts[home].name == proposal.district
-  require is_with_levy(changed, area, home, proposal.levy)
-  claim names.are_valid(changed.districts, exemptions)
+  require is_changed(passed, area, home, proposal.replaces, [proposal.levy])
+  require can_replace(area.districts[home], proposal.replaces)
+  require are_replaced_targets(replaced, proposal)
+  claim names.are_valid(passed.districts, exemptions, replaced)
     == has_valid_names(area.districts, exemptions, proposal)
+
+  repeats_carry_over(area, passed, home, proposal)
+  prove every target: Target {
+    (has_target(passed.districts, target) or replaced.has(target))
+      == (has_target(area.districts, target) or target == target_of(proposal))
+  } by {
+    target_carries_over(area, passed, home, proposal, replaced, target)
+  }
 }
 
-// A proposal can only add to what's asked for under the ceiling, and that can only lower a rate.
+proof fn repeats_carry_over(area: TaxArea, passed: TaxArea, home: Int, proposal: Proposal) {
+  require 0 <= home < area.districts.size, area.districts[home].name == proposal.district
+  require is_changed(passed, area, home, proposal.replaces, [proposal.levy])
+  require can_replace(area.districts[home], proposal.replaces)
+  claim has_no_repeats(passed.districts)
+    == (has_no_repeats(area.districts) and fits_district(proposal, area.districts))
+
+  levies = area.districts[home].levies
+  distinct_levies_stay_so(levies, proposal.replaces)
+  prove are_distinct_levies(staying(levies, proposal.replaces)) == are_distinct_levies(levies)
+  prove are_distinct_levies(passed.districts[home].levies)
+    == (are_distinct_levies(levies) and has_new_name(proposal, levies))
+}
+
+proof fn distinct_levies_stay_so(levies: [Levy], ended: [Replaced]) {
+  claim if are_distinct_levies(levies) { are_distinct_levies(staying(levies, ended)) }
+
+  if levies.size > 0 { distinct_levies_stay_so(levies[..levies.size - 1], ended) }
+}
+
+proof fn target_carries_over(
+  area: TaxArea,
+  passed: TaxArea,
+  home: Int,
+  proposal: Proposal,
+  replaced: [Target],
+  target: Target,
+) {
+  require 0 <= home < area.districts.size, area.districts[home].name == proposal.district
+  require is_changed(passed, area, home, proposal.replaces, [proposal.levy])
+  require are_listed_once(area.districts[home].levies, proposal.replaces)
+  require are_replaced_targets(replaced, proposal)
+  claim (has_target(passed.districts, target) or replaced.has(target))
+    == (has_target(area.districts, target) or target == target_of(proposal))
+
+  if target.levy is some(name) {
+    prove replaced.has(target) == is_replaced(target.district, name, proposal)
+    prove (has_levy(passed.districts[home].levies, name) or is_among(name, proposal.replaces))
+      == (has_levy(area.districts[home].levies, name) or name == proposal.levy.name)
+  }
+}
+
+proof fn exemption_is_carried(
+  carried: Exemption,
+  exemption: Exemption,
+  proposal: Proposal,
+  replaced: [Target],
+) {
+  require are_replaced_targets(replaced, proposal)
+  require is_carried(carried, exemption, replaced, target_of(proposal))
+  claim is_after_passing(carried, exemption, proposal)
+}
+
+// Carrying exemptions over changes no taxable value but the new levy's.
+internal proof fn taxable_is_kept(
+  was: Basis,
+  now: Basis,
+  proposal: Proposal,
+  district: Str,
+  levy: Str,
+) {
+  require now.assessed == was.assessed, are_after_passing(now.exemptions, was.exemptions, proposal)
+  claim if district != proposal.district or levy != proposal.levy.name {
+    taxable_cents(now.assessed, now.exemptions, district, levy)
+      == taxable_cents(was.assessed, was.exemptions, district, levy)
+  }
+
+  if district != proposal.district or levy != proposal.levy.name {
+    prove every i, exemption in was.exemptions {
+      is_covered(now.exemptions[i], district, levy) == is_covered(exemption, district, levy)
+    }
+  }
+}
+
+proof fn rates_change(
+  area: TaxArea,
+  changed: TaxArea,
+  home: Int,
+  ended: [Replaced],
+  begun: [Levy],
+) {
+  require 0 <= home < area.districts.size, is_changed(changed, area, home, ended, begun)
+  claim requested_units(changed.districts)
+    == requested_units(area.districts)
+      - requested_by(area.districts[home].levies)
+      + requested_by(staying(area.districts[home].levies, ended))
+      + requested_by(begun)
+  claim all_rate_units(changed.districts)
+    <= all_rate_units(area.districts) + begun.sum(levy => levy.rate.units)
+
+  one_district_changes(area.districts, changed.districts, home)
+  filter_sum(
+    area.districts[home].levies,
+    levy => not is_among(levy.name, ended),
+    levy => levy.rate.units,
+  )
+}
+
+proof fn one_district_changes(before: [District], after: [District], home: Int) {
+  require 0 <= home < before.size, before.size == after.size
+  require every i, district in before { i == home or after[i] == district }
+  claim requested_units(after) - requested_by(after[home].levies)
+    == requested_units(before) - requested_by(before[home].levies)
+  claim all_rate_units(after) - after[home].levies.sum(levy => levy.rate.units)
+    == all_rate_units(before) - before[home].levies.sum(levy => levy.rate.units)
+
+  prove after == before.with_item_at(home, after[home])
+}
+
+// `before` is the bill once only some of the replaced levies have `ended`.
 proof fn proposal_spares_others(
   before: Bill,
   after: Bill,
   property: Property,
+  carried: Property,
   area: TaxArea,
-  changed: TaxArea,
+  earlier: TaxArea,
+  passed: TaxArea,
   home: Int,
-  levy: Levy,
+  ended: [Replaced],
+  proposal: Proposal,
 ) {
-  require 0 <= home < area.districts.size, is_with_levy(changed, area, home, levy)
-  require is_bill_for(before, property, area), is_bill_for(after, property, changed)
-  claim spares_others(before, after, levy)
-  claim after.total.units - before.total.units
-    <= after.districts[home].lines[area.districts[home].levies.size].tax.units
+  require 0 <= home < area.districts.size, area.districts[home].name == proposal.district
+  require has_no_repeats(area.districts), fits_district(proposal, area.districts)
+  require every replaced in ended { proposal.replaces.has(replaced) }
+  require is_changed(earlier, area, home, ended, [])
+  require is_changed(passed, area, home, proposal.replaces, [proposal.levy])
+  require is_bill_for(before, property, earlier), is_bill_for(after, carried, passed)
+  require after.assessed == before.assessed
+  require are_after_passing(carried.exemptions, property.exemptions, proposal)
+  claim spares_others(before, after, proposal)
+  claim if after.requested_rate >= before.requested_rate {
+    after.districts[home].lines.last() is some(line)
+      and after.total.units - before.total.units <= line.tax.units
+  }
 
-  rates_grow(area.districts, changed.districts, home, levy)
-  was = basis_of(before, property, area)
-  now = basis_of(after, property, changed)
-  added = after.districts[home].lines[area.districts[home].levies.size].tax.units
+  ending_again(area.districts[home].levies, ended, proposal.replaces)
+  was = basis_of(before, property, earlier)
+  now = basis_of(after, carried, passed)
+  added = now.requested.units - was.requested.units
+  own = tax_cents(proposal.district, proposal.levy, now)
   prove every i in 0..area.districts.size {
-    spares_lines(before.districts[i].lines, after.districts[i].lines, levy)
-      and after.districts[i].total.units
-        <= before.districts[i].total.units + (if i == home { added } else { 0 })
+    spares_lines(before.districts[i], after.districts[i], proposal, added)
+      and (added < 0
+        or after.districts[i].total.units
+          <= before.districts[i].total.units + (if i == home { own } else { 0 }))
   } by {
+    prove i == home or area.districts[i].name != proposal.district
     district_is_spared(
       before.districts[i],
       after.districts[i],
-      area.districts[i],
-      changed.districts[i],
+      earlier.districts[i],
+      passed.districts[i],
       was,
       now,
-      levy,
+      proposal,
     )
   }
 }
 
-spec fn added_request(levy: Levy) -> Int {
-  if levy.is_under_ceiling { levy.rate.units } else { 0 }
-}
+proof fn ending_again(levies: [Levy], first: [Replaced], all: [Replaced]) {
+  require every replaced in first { all.has(replaced) }
+  claim staying(staying(levies, first), all) == staying(levies, all)
 
-spec fn asks_more(was: Basis, now: Basis, levy: Levy) -> Bool {
-  now.assessed == was.assessed
-    and now.exemptions == was.exemptions
-    and now.ceiling == was.ceiling
-    and now.requested.units == was.requested.units + added_request(levy)
-}
-
-internal proof fn rates_grow(before: [District], after: [District], home: Int, levy: Levy) {
-  require 0 <= home, before.size == after.size
-  require every i, district in before {
-    after[i].levies == if i == home { district.levies + [levy] } else { district.levies }
-  }
-
-  claim requested_units(after)
-    == requested_units(before) + (if home < before.size { added_request(levy) } else { 0 })
-  claim all_rate_units(after)
-    == all_rate_units(before) + (if home < before.size { levy.rate.units } else { 0 })
-
-  if before.size > 0 {
-    last = before.size - 1
-    rates_grow(before[..last], after[..last], home, levy)
-  }
+  if levies.size > 0 { ending_again(levies[..levies.size - 1], first, all) }
 }
 
 proof fn district_is_spared(
@@ -87,30 +200,88 @@ proof fn district_is_spared(
   changed: District,
   was: Basis,
   now: Basis,
-  levy: Levy,
+  proposal: Proposal,
 ) {
-  require asks_more(was, now, levy), changed.name == district.name
-  require changed.levies == district.levies or changed.levies == district.levies + [levy]
-  require is_district_bill_for(before, district, was), is_district_bill_for(after, changed, now)
-  claim spares_lines(before.lines, after.lines, levy)
-  claim after.total.units
-    <= before.total.units
-      + (if after.lines.size > before.lines.size {
-        after.lines[before.lines.size].tax.units
-      } else {
-        0
-      })
-
-  // This is the heart of the proof: the taxable values stay as they were, and no rate rises.
-  prove every own in district.levies {
-    billed_units(own, now.requested.units, now.ceiling)
-      <= billed_units(own, was.requested.units, was.ceiling)
+  require now.assessed == was.assessed, now.ceiling == was.ceiling, changed.name == district.name
+  require are_after_passing(now.exemptions, was.exemptions, proposal)
+  require if district.name == proposal.district {
+    has_new_name(proposal, district.levies)
+      and changed.levies == staying(district.levies, proposal.replaces) + [proposal.levy]
+  } else {
+    changed.levies == district.levies
   }
 
-  taxes_fall(before.lines, after.lines[..before.lines.size])
+  require is_district_bill_for(before, district, was), is_district_bill_for(after, changed, now)
+  claim spares_lines(before, after, proposal, now.requested.units - was.requested.units)
+  claim if now.requested >= was.requested {
+    after.total.units
+      <= before.total.units
+        + (if district.name == proposal.district {
+          tax_cents(district.name, proposal.levy, now)
+        } else {
+          0
+        })
+  }
+
+  // This is the heart of the proof: the taxable values stay as they were, and no rate rises unless
+  // less is asked.
+  prove every levy in district.levies {
+    is_replaced(district.name, levy.name, proposal) or is_spared(district.name, levy, was, now)
+  } by {
+    taxable_is_kept(was, now, proposal, district.name, levy.name)
+    levy_is_spared(district.name, levy, was, now)
+  }
+
+  prove every levy in district.levies {
+    is_replaced(district.name, levy.name, proposal) or changed.levies.has(levy)
+  }
+
+  lines_add_up(before, district, was)
+  lines_add_up(after, changed, now)
+  if now.requested >= was.requested {
+    ended: [Replaced] = if district.name == proposal.district { proposal.replaces } else { [] }
+    taxes_fall(district.name, district.levies, ended, was, now)
+  }
 }
 
-proof fn taxes_fall(before: [Line], after: [Line]) {
-  require before.size == after.size, every i, line in before { after[i].tax <= line.tax }
-  claim after.sum(line => line.tax.units) <= before.sum(line => line.tax.units)
+internal spec fn keeps_taxable(district: Str, levy: Levy, was: Basis, now: Basis) -> Bool {
+  taxable_cents(now.assessed, now.exemptions, district, levy.name)
+    == taxable_cents(was.assessed, was.exemptions, district, levy.name)
+}
+
+spec fn is_spared(district: Str, levy: Levy, was: Basis, now: Basis) -> Bool {
+  keeps_taxable(district, levy, was, now)
+    and (now.requested < was.requested
+      or tax_cents(district, levy, now) <= tax_cents(district, levy, was))
+}
+
+proof fn levy_is_spared(district: Str, levy: Levy, was: Basis, now: Basis) {
+  require now.ceiling == was.ceiling
+  claim if keeps_taxable(district, levy, was, now) { is_spared(district, levy, was, now) }
+
+  prove now.requested < was.requested
+    or billed_units(levy, now.requested.units, now.ceiling)
+      <= billed_units(levy, was.requested.units, was.ceiling)
+}
+
+proof fn lines_add_up(billed: DistrictBill, district: District, basis: Basis) {
+  require is_district_bill_for(billed, district, basis)
+  claim billed.total.units == district.levies.sum(levy => tax_cents(district.name, levy, basis))
+
+  prove every i, levy in district.levies {
+    billed.lines[i].tax.units == tax_cents(district.name, levy, basis)
+  }
+}
+
+proof fn taxes_fall(district: Str, levies: [Levy], ended: [Replaced], was: Basis, now: Basis) {
+  require every levy in levies {
+    is_among(levy.name, ended) or tax_cents(district, levy, now) <= tax_cents(district, levy, was)
+  }
+
+  claim staying(levies, ended).sum(levy => tax_cents(district, levy, now))
+    <= levies.sum(levy => tax_cents(district, levy, was))
+
+  if levies.size > 0 {
+    taxes_fall(district, levies[..levies.size - 1], ended, was, now)
+  }
 }

@@ -1,6 +1,57 @@
 // Adds up the unrounded taxes under the ceiling, and those outside it.
 part of rounding
 
+proof fn full_ceiling_keeps_total(
+  today: Bill,
+  later: Bill,
+  property: Property,
+  carried: Property,
+  area: TaxArea,
+  changed: TaxArea,
+  home: Int,
+  ended: [Replaced],
+  begun: [Levy],
+  taxable: Usd,
+) {
+  require 0 <= home < area.districts.size, is_changed(changed, area, home, ended, begun)
+  require is_bill_for(today, property, area), is_bill_for(later, carried, changed)
+  require end_under_ceiling(area, area.districts[home].name, ended)
+  require every levy in begun { levy.is_under_ceiling }
+  require share_full_ceiling(today, later, area.rate_ceiling, taxable)
+  require every i, district in area.districts {
+    every levy in district.levies {
+      (i == home and is_among(levy.name, ended))
+        or keeps_taxable(
+          district.name,
+          levy,
+          basis_of(today, property, area),
+          basis_of(later, carried, changed),
+        )
+    }
+  }
+
+  claim are_equal_unrounded(today, later, area.rate_ceiling)
+
+  was = basis_of(today, property, area)
+  now = basis_of(later, carried, changed)
+  prove every i in 0..today.districts.size {
+    full_taxes_outside(today.districts[i].lines) == full_taxes_outside(later.districts[i].lines)
+  } by {
+    district = area.districts[i]
+    outside_follows_levies(today.districts[i], district, was)
+    outside_follows_levies(later.districts[i], changed.districts[i], now)
+    if i == home {
+      outside_levies_stay(district.name, district.levies, ended, begun, was, now)
+    } else {
+      outside_levies_stay(district.name, district.levies, [], [], was, now)
+    }
+  }
+
+  outside_is_unchanged(today.districts, later.districts)
+  districts_ask(today.districts, area.districts, was, taxable)
+  districts_ask(later.districts, changed.districts, now, taxable)
+}
+
 proof fn districts_ask(bills: [DistrictBill], districts: [District], basis: Basis, taxable: Usd) {
   require bills.size == districts.size, all_tax_the_same(bills, taxable)
   require every i, district in districts { is_district_bill_for(bills[i], district, basis) }
@@ -28,34 +79,55 @@ proof fn lines_ask(lines: [Line], levies: [Levy], taxable: Usd) {
   }
 }
 
-// The same levies tax the same values, and any that's added is under the ceiling.
-spec fn is_extended(before: [Line], after: [Line]) -> Bool {
-  before.size <= after.size
-    and every i, line in before {
-      after[i].levy == line.levy and after[i].taxable == line.taxable
-    }
-    and every i in before.size..after.size { after[i].levy.is_under_ceiling }
-}
-
 proof fn outside_is_unchanged(before: [DistrictBill], after: [DistrictBill]) {
   require before.size == after.size
-  require every i in 0..before.size { is_extended(before[i].lines, after[i].lines) }
+  require every i in 0..before.size {
+    full_taxes_outside(before[i].lines) == full_taxes_outside(after[i].lines)
+  }
+
   claim before.sum(district => full_taxes_outside(district.lines))
     == after.sum(district => full_taxes_outside(district.lines))
+}
 
-  if before.size > 0 {
-    last = before.size - 1
-    outside_is_unchanged(before[..last], after[..last])
-    outside_lines_are_unchanged(before[last].lines, after[last].lines)
+spec fn outside_tax(district: Str, levy: Levy, basis: Basis) -> Int {
+  if levy.is_under_ceiling { return 0 }
+  taxable_cents(basis.assessed, basis.exemptions, district, levy.name) * levy.rate.units
+}
+
+proof fn outside_follows_levies(billed: DistrictBill, district: District, basis: Basis) {
+  require is_district_bill_for(billed, district, basis)
+  claim full_taxes_outside(billed.lines)
+    == district.levies.sum(levy => outside_tax(district.name, levy, basis))
+
+  prove every i, line in billed.lines {
+    outside_tax(district.name, district.levies[i], basis)
+      == if line.levy.is_under_ceiling { 0 } else { full_tax(line) }
   }
 }
 
-proof fn outside_lines_are_unchanged(before: [Line], after: [Line]) {
-  require is_extended(before, after)
-  claim full_taxes_outside(before) == full_taxes_outside(after)
+proof fn outside_levies_stay(
+  district: Str,
+  levies: [Levy],
+  ended: [Replaced],
+  begun: [Levy],
+  was: Basis,
+  now: Basis,
+) {
+  require every levy in begun { levy.is_under_ceiling }
+  require every levy in levies {
+    if is_among(levy.name, ended) {
+      levy.is_under_ceiling
+    } else {
+      keeps_taxable(district, levy, was, now)
+    }
+  }
 
-  if after.size > 0 {
-    last = after.size - 1
-    outside_lines_are_unchanged(before[..min(before.size, last)], after[..last])
+  claim (staying(levies, ended) + begun).sum(levy => outside_tax(district, levy, now))
+    == levies.sum(levy => outside_tax(district, levy, was))
+
+  prove begun.sum(levy => outside_tax(district, levy, now)) == 0
+
+  if levies.size > 0 {
+    outside_levies_stay(district, levies[..levies.size - 1], ended, begun, was, now)
   }
 }
