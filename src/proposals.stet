@@ -1,7 +1,7 @@
 // Shows what a proposed levy would add to a property's bill. `compare` is the library's main call.
 must not panic
 
-part proofs/proposals
+part renewals, proofs/proposals
 
 import json { Json }
 import ./areas { District, Levy, TaxArea }
@@ -10,13 +10,13 @@ import ./bills {
   is_district_bill_for, is_line_for, is_too_large, tax_cents,
 }
 import ./ceiling { billed_units, requested_by, requested_units }
-import ./exemptions { Exemption, Target, is_covered, taxable_cents }
+import ./exemptions { Exemption, Target, is_covered, relief_cents, taxable_cents }
 import ./names {
   NameError, are_distinct_exemptions, are_distinct_levies, are_listed_once, can_replace,
   has_district, has_levy, has_no_repeats, has_target, is_same_name,
 }
 import ./replacements {
-  Replaced, carry_exemptions, is_among, is_carried, is_changed, staying, without_levies,
+  Replaced, carry, carry_exemptions, is_among, is_carried, is_changed, staying, without_levies,
 }
 import ./units { Amount, Usd }
 
@@ -65,6 +65,7 @@ pub fn compare(property: Property, area: TaxArea, proposal: Proposal) -> Compari
         and is_bill_for(replacement.today, property, area)
         and replacement.if_passes == result.with_proposal.total - replacement.today.total
         and replacement.if_fails == result.without_proposal.total - replacement.today.total
+        and replacement.lost_exemptions == lost_names(property.exemptions, proposal)
     } else {
       proposal.replaces.size == 0 and is_bill_for(result.without_proposal, property, area)
     }
@@ -224,13 +225,22 @@ fn replacement_for(
 
 // Returns the names of the exemptions that name a replaced levy, and don't cover the new one.
 fn lost_exemptions(property: Property, proposal: Proposal) -> List<Text> {
+  claim result == lost_names(property.exemptions, proposal)
+
   replaced = proposal.replaced_targets()
-  property_if_passes(property, proposal).exemptions
-    .filter(exemption => {
-      replaced.any(target => exemption.covers.has(target))
-        and not exemption.applies_to(proposal.district, proposal.levy.name)
-    })
-    .map(exemption => exemption.name)
+  var lost = List<Text>()
+  for at, exemption in property.exemptions {
+    invariant lost == lost_names(property.exemptions[..at], proposal)
+
+    carried = carry(exemption, replaced, proposal.target())
+    proof exemption_is_carried(carried, exemption, proposal, replaced)
+    if replaced.any(target => exemption.covers.has(target))
+        and not carried.applies_to(proposal.district, proposal.levy.name) {
+      lost.push(exemption.name)
+    }
+  }
+
+  lost
 }
 
 fn Proposal.target(self) -> Target { Target { district: @district, levy: @levy.name } }
@@ -355,6 +365,16 @@ spec fn covers_new_levy(exemption: Exemption, proposal: Proposal) -> Bool {
     or (proposal.replaces.size > 0 and every replaced in proposal.replaces {
       exemption.covers.has(Target { district: proposal.district, levy: replaced.levy })
     })
+}
+
+spec fn is_lost(exemption: Exemption, proposal: Proposal) -> Bool {
+  not covers_new_levy(exemption, proposal) and any replaced in proposal.replaces {
+    exemption.covers.has(Target { district: proposal.district, levy: replaced.levy })
+  }
+}
+
+spec fn lost_names(exemptions: [Exemption], proposal: Proposal) -> [Text] {
+  exemptions.filter(exemption => is_lost(exemption, proposal)).map(exemption => exemption.name)
 }
 
 // These are the same exemptions, and differ only in whether they cover the new levy.

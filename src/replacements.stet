@@ -30,7 +30,7 @@ pub fn carry_exemptions(property: Property, replaced: [Target], proposed: Target
   Property { ..property, exemptions }
 }
 
-fn carry(exemption: Exemption, replaced: [Target], proposed: Target) -> Exemption {
+pub fn carry(exemption: Exemption, replaced: [Target], proposed: Target) -> Exemption {
   claim is_carried(result, exemption, replaced, proposed)
 
   var carried = exemption

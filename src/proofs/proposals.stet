@@ -79,6 +79,17 @@ proof fn exemption_is_carried(
   claim is_after_passing(carried, exemption, proposal)
 }
 
+proof fn new_levy_is_relieved(
+  assessed: Amount,
+  carried: [Exemption],
+  exemptions: [Exemption],
+  proposal: Proposal,
+) {
+  require are_after_passing(carried, exemptions, proposal)
+  claim taxable_cents(assessed, carried, proposal.district, proposal.levy.name)
+    == new_taxable_cents(assessed, exemptions, proposal)
+}
+
 // Carrying exemptions over changes no taxable value but the new levy's.
 internal proof fn taxable_is_kept(
   was: Basis,
