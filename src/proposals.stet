@@ -1,7 +1,7 @@
 // Shows what a proposed levy would add to a property's bill. `compare` is the library's main call.
 must not panic
 
-part renewals, proofs/proposals
+part renewals, proofs/proposals, proofs/renewals
 
 import json { Json }
 import ./areas { District, Levy, TaxArea }

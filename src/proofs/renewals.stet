@@ -1,0 +1,104 @@
+// A plain renewal asks for just as much under the ceiling, and keeps all the old levy's exemptions.
+part of proposals
+
+proof fn renewal_keeps_bill(
+  today: Bill,
+  later: Bill,
+  property: Property,
+  carried: Property,
+  area: TaxArea,
+  passed: TaxArea,
+  home: Int,
+  proposal: Proposal,
+) {
+  require 0 <= home < area.districts.size, area.districts[home].name == proposal.district
+  require has_no_repeats(area.districts), fits_district(proposal, area.districts)
+  require proposal.replaces.size == 1, area.districts[home].levies.has(renewed_by(proposal))
+  require is_changed(passed, area, home, proposal.replaces, [proposal.levy])
+  require is_bill_for(today, property, area), is_bill_for(later, carried, passed)
+  require later.assessed == today.assessed
+  require are_after_passing(carried.exemptions, property.exemptions, proposal)
+  claim keeps_others(today, later, proposal)
+  claim later.total <= today.total
+
+  levies = area.districts[home].levies
+  if levies.find(renewed_by(proposal)) is some(at) {
+    only_one_ends(levies, at, proposal.replaces)
+    rates_change(area, passed, home, proposal.replaces, [proposal.levy])
+    prove later.requested_rate == today.requested_rate
+    proposal_spares_others(today, later, property, carried, area, area, passed, home, [], proposal)
+
+    was = basis_of(today, property, area)
+    now = basis_of(later, carried, passed)
+    prove every i, district in area.districts {
+      later.districts[i].total <= today.districts[i].total
+    } by {
+      if i == home {
+        lines_add_up(today.districts[i], district, was)
+        lines_add_up(later.districts[i], passed.districts[i], now)
+        renewed_taxes_fall(levies, at, was, now, proposal)
+      } else {
+        prove district.name != proposal.district
+        changed = passed.districts[i]
+        district_is_spared(
+          today.districts[i],
+          later.districts[i],
+          district,
+          changed,
+          was,
+          now,
+          proposal,
+        )
+      }
+    }
+  }
+}
+
+proof fn only_one_ends(levies: [Levy], at: Int, ended: [Replaced]) {
+  require are_distinct_levies(levies), 0 <= at < levies.size
+  require ended.size == 1, ended[0].levy == levies[at].name
+  claim staying(levies, ended) == levies.without(at)
+
+  prove every i, levy in levies { is_among(levy.name, ended) == (i == at) }
+  prove staying(levies[..at], ended) == levies[..at]
+  prove staying(levies[at + 1..], ended) == levies[at + 1..]
+  prove levies == levies[..at] + [levies[at]] + levies[at + 1..]
+}
+
+proof fn renewed_taxes_fall(levies: [Levy], at: Int, was: Basis, now: Basis, proposal: Proposal) {
+  require proposal.replaces.size == 1, 0 <= at < levies.size, levies[at] == renewed_by(proposal)
+  require has_new_name(proposal, levies), staying(levies, proposal.replaces) == levies.without(at)
+  require now.assessed == was.assessed, now.requested == was.requested, now.ceiling == was.ceiling
+  require are_after_passing(now.exemptions, was.exemptions, proposal)
+  claim (levies.without(at) + [proposal.levy]).sum(levy => tax_cents(proposal.district, levy, now))
+    <= levies.sum(levy => tax_cents(proposal.district, levy, was))
+
+  prove every levy in staying(levies, proposal.replaces) {
+    tax_cents(proposal.district, levy, now) == tax_cents(proposal.district, levy, was)
+  } by {
+    prove levy.name != proposal.levy.name
+    taxable_is_kept(was, now, proposal, proposal.district, levy.name)
+  }
+
+  prove levies.without(at).sum(levy => tax_cents(proposal.district, levy, now))
+    == levies.without(at).sum(levy => tax_cents(proposal.district, levy, was))
+
+  renewed_tax_falls(was, now, proposal)
+}
+
+proof fn renewed_tax_falls(was: Basis, now: Basis, proposal: Proposal) {
+  require proposal.replaces.size == 1, are_after_passing(now.exemptions, was.exemptions, proposal)
+  require now.assessed == was.assessed, now.requested == was.requested, now.ceiling == was.ceiling
+  claim tax_cents(proposal.district, proposal.levy, now)
+    <= tax_cents(proposal.district, renewed_by(proposal), was)
+
+  // Whatever covered the old levy covers the new one.
+  prove every i, exemption in was.exemptions {
+    if is_covered(exemption, proposal.district, renewed_by(proposal).name) {
+      is_covered(now.exemptions[i], proposal.district, proposal.levy.name)
+    }
+  }
+
+  prove taxable_cents(now.assessed, now.exemptions, proposal.district, proposal.levy.name)
+    <= taxable_cents(was.assessed, was.exemptions, proposal.district, renewed_by(proposal).name)
+}
