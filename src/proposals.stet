@@ -9,11 +9,11 @@ import ./bills {
   Basis, Bill, DistrictBill, Line, Property, all_rate_units, basis_of, is_bill_for,
   is_district_bill_for, is_line_for, is_too_large, tax_cents,
 }
-import ./ceiling { billed_units, requested_by, requested_units }
+import ./ceiling { requested_by, requested_units }
 import ./exemptions { Exemption, Target, is_covered, relief_cents, taxable_cents }
 import ./names {
   NameError, are_distinct_exemptions, are_distinct_levies, are_listed_once, can_replace,
-  has_district, has_levy, has_no_repeats, has_target, is_same_name,
+  has_district, has_no_repeats, has_target, is_same_name,
 }
 import ./replacements {
   Replaced, carry, carry_exemptions, is_among, is_carried, is_changed, staying, without_levies,
@@ -58,7 +58,7 @@ pub fn compare(property: Property, area: TaxArea, proposal: Proposal) -> Compari
       and result.proposed_tax == line.tax
   }
 
-  // Only a replacement is compared with today's rates. Any other proposal leaves those if it fails.
+  // Only a replacement is compared with today's rates. Otherwise failing changes nothing.
   claim if succeeds {
     if result.replacement is some(replacement) {
       proposal.replaces.size > 0
@@ -100,7 +100,7 @@ pub fn compare(property: Property, area: TaxArea, proposal: Proposal) -> Compari
       == result.without_proposal.requested_rate.units + added_request(proposal.levy)
   }
 
-  // No exemption is lost: each names a district or a levy that's there or is proposed.
+  // No exemption is lost to a wrong name: each names something that's there or is proposed.
   claim if succeeds {
     every exemption in property.exemptions {
       any target in exemption.covers {
@@ -274,15 +274,7 @@ internal fn property_if_passes(property: Property, proposal: Proposal) -> Proper
   claim are_after_passing(result.exemptions, property.exemptions, proposal)
   claim if proposal.replaces.is_empty() { result == property }
 
-  replaced = proposal.replaced_targets()
-  carried = carry_exemptions(property, replaced, proposal.target())
-  prove every i, exemption in property.exemptions {
-    is_after_passing(carried.exemptions[i], exemption, proposal)
-  } by {
-    exemption_is_carried(carried.exemptions[i], exemption, proposal, replaced)
-  }
-
-  carried
+  carry_exemptions(property, proposal.replaced_targets(), proposal.target())
 }
 
 fn changes_between(before: Bill, after: Bill) -> List<Change> {
@@ -305,7 +297,7 @@ fn changes_between(before: Bill, after: Bill) -> List<Change> {
 
 // Nothing is listed twice, the proposal is a new levy of a known district that has the ones it
 // replaces, and each exemption covers something, but only what's there or what's proposed.
-spec fn has_valid_names(
+internal spec fn has_valid_names(
   districts: [District],
   exemptions: [Exemption],
   proposal: Proposal,

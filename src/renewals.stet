@@ -51,10 +51,6 @@ pub proof fn every_loss_is_told(property: Property, area: TaxArea, proposal: Pro
       }
   }
 
-  prove every exemption in property.exemptions {
-    stops_applying(exemption, proposal) == is_lost(exemption, proposal)
-  }
-
   prove lost_names(property.exemptions, proposal).has(name)
     == any exemption in property.exemptions {
       exemption.name == name and is_lost(exemption, proposal)

@@ -8,8 +8,8 @@ import ./bills {
 import ./ceiling { requested_by, requested_units }
 import ./exemptions { taxable_cents }
 import ./proposals {
-  Proposal, area_if_fails, area_if_passes, compare, expiring_in, keeps_taxable, property_if_passes,
-  taxable_is_kept,
+  Proposal, area_if_fails, area_if_passes, compare, expiring_in, keeps_taxable, others_keep_taxable,
+  property_if_passes,
 }
 import ./replacements { Replaced, is_among, is_changed, staying }
 import ./units { Rate, Usd }
@@ -41,16 +41,7 @@ pub proof fn passing_keeps_total(
     passed = area_if_passes(area, home, proposal)
     was = basis_of(today, property, area)
     now = basis_of(later, carried, passed)
-    prove every i, district in area.districts {
-      every levy in district.levies {
-        (i == home and is_among(levy.name, proposal.replaces))
-          or keeps_taxable(district.name, levy, was, now)
-      }
-    } by {
-      prove i == home or district.name != proposal.district
-      taxable_is_kept(was, now, proposal, district.name, levy.name)
-    }
-
+    others_keep_taxable(area, home, proposal, was, now)
     full_ceiling_keeps_total(
       today,
       later,

@@ -21,8 +21,6 @@ proof fn names_carry_over(
   prove every target: Target {
     (has_target(passed.districts, target) or replaced.has(target))
       == (has_target(area.districts, target) or target == target_of(proposal))
-  } by {
-    target_carries_over(area, passed, home, proposal, replaced, target)
   }
 }
 
@@ -35,37 +33,12 @@ proof fn repeats_carry_over(area: TaxArea, passed: TaxArea, home: Int, proposal:
 
   levies = area.districts[home].levies
   distinct_levies_stay_so(levies, proposal.replaces)
-  prove are_distinct_levies(staying(levies, proposal.replaces)) == are_distinct_levies(levies)
-  prove are_distinct_levies(passed.districts[home].levies)
-    == (are_distinct_levies(levies) and has_new_name(proposal, levies))
 }
 
 proof fn distinct_levies_stay_so(levies: [Levy], ended: [Replaced]) {
   claim if are_distinct_levies(levies) { are_distinct_levies(staying(levies, ended)) }
 
   if levies.size > 0 { distinct_levies_stay_so(levies[..levies.size - 1], ended) }
-}
-
-proof fn target_carries_over(
-  area: TaxArea,
-  passed: TaxArea,
-  home: Int,
-  proposal: Proposal,
-  replaced: [Target],
-  target: Target,
-) {
-  require 0 <= home < area.districts.size, area.districts[home].name == proposal.district
-  require is_changed(passed, area, home, proposal.replaces, [proposal.levy])
-  require are_listed_once(area.districts[home].levies, proposal.replaces)
-  require are_replaced_targets(replaced, proposal)
-  claim (has_target(passed.districts, target) or replaced.has(target))
-    == (has_target(area.districts, target) or target == target_of(proposal))
-
-  if target.levy is some(name) {
-    prove replaced.has(target) == is_replaced(target.district, name, proposal)
-    prove (has_levy(passed.districts[home].levies, name) or is_among(name, proposal.replaces))
-      == (has_levy(area.districts[home].levies, name) or name == proposal.levy.name)
-  }
 }
 
 proof fn exemption_is_carried(
@@ -91,23 +64,31 @@ proof fn new_levy_is_relieved(
 }
 
 // Carrying exemptions over changes no taxable value but the new levy's.
-internal proof fn taxable_is_kept(
-  was: Basis,
-  now: Basis,
-  proposal: Proposal,
-  district: Str,
-  levy: Str,
-) {
+proof fn taxable_is_kept(was: Basis, now: Basis, proposal: Proposal, district: Str, levy: Str) {
   require now.assessed == was.assessed, are_after_passing(now.exemptions, was.exemptions, proposal)
   claim if district != proposal.district or levy != proposal.levy.name {
     taxable_cents(now.assessed, now.exemptions, district, levy)
       == taxable_cents(was.assessed, was.exemptions, district, levy)
   }
+}
 
-  if district != proposal.district or levy != proposal.levy.name {
-    prove every i, exemption in was.exemptions {
-      is_covered(now.exemptions[i], district, levy) == is_covered(exemption, district, levy)
+internal proof fn others_keep_taxable(
+  area: TaxArea,
+  home: Int,
+  proposal: Proposal,
+  was: Basis,
+  now: Basis,
+) {
+  require 0 <= home < area.districts.size, area.districts[home].name == proposal.district
+  require has_valid_names(area.districts, was.exemptions, proposal)
+  require now.assessed == was.assessed, are_after_passing(now.exemptions, was.exemptions, proposal)
+  claim every i, district in area.districts {
+    every levy in district.levies {
+      (i == home and is_among(levy.name, proposal.replaces))
+        or keeps_taxable(district.name, levy, was, now)
     }
+  } by {
+    taxable_is_kept(was, now, proposal, district.name, levy.name)
   }
 }
 
@@ -128,11 +109,6 @@ proof fn rates_change(
     <= all_rate_units(area.districts) + begun.sum(levy => levy.rate.units)
 
   one_district_changes(area.districts, changed.districts, home)
-  filter_sum(
-    area.districts[home].levies,
-    levy => not is_among(levy.name, ended),
-    levy => levy.rate.units,
-  )
 }
 
 proof fn one_district_changes(before: [District], after: [District], home: Int) {
@@ -142,8 +118,6 @@ proof fn one_district_changes(before: [District], after: [District], home: Int) 
     == requested_units(before) - requested_by(before[home].levies)
   claim all_rate_units(after) - after[home].levies.sum(levy => levy.rate.units)
     == all_rate_units(before) - before[home].levies.sum(levy => levy.rate.units)
-
-  prove after == before.with_item_at(home, after[home])
 }
 
 // `before` is the bill once only some of the replaced levies have `ended`.
@@ -240,7 +214,6 @@ proof fn district_is_spared(
     is_replaced(district.name, levy.name, proposal) or is_spared(district.name, levy, was, now)
   } by {
     taxable_is_kept(was, now, proposal, district.name, levy.name)
-    levy_is_spared(district.name, levy, was, now)
   }
 
   prove every levy in district.levies {
@@ -266,22 +239,9 @@ spec fn is_spared(district: Str, levy: Levy, was: Basis, now: Basis) -> Bool {
       or tax_cents(district, levy, now) <= tax_cents(district, levy, was))
 }
 
-proof fn levy_is_spared(district: Str, levy: Levy, was: Basis, now: Basis) {
-  require now.ceiling == was.ceiling
-  claim if keeps_taxable(district, levy, was, now) { is_spared(district, levy, was, now) }
-
-  prove now.requested < was.requested
-    or billed_units(levy, now.requested.units, now.ceiling)
-      <= billed_units(levy, was.requested.units, was.ceiling)
-}
-
 proof fn lines_add_up(billed: DistrictBill, district: District, basis: Basis) {
   require is_district_bill_for(billed, district, basis)
   claim billed.total.units == district.levies.sum(levy => tax_cents(district.name, levy, basis))
-
-  prove every i, levy in district.levies {
-    billed.lines[i].tax.units == tax_cents(district.name, levy, basis)
-  }
 }
 
 proof fn taxes_fall(district: Str, levies: [Levy], ended: [Replaced], was: Basis, now: Basis) {

@@ -58,11 +58,6 @@ proof fn only_one_ends(levies: [Levy], at: Int, ended: [Replaced]) {
   require are_distinct_levies(levies), 0 <= at < levies.size
   require ended.size == 1, ended[0].levy == levies[at].name
   claim staying(levies, ended) == levies.without(at)
-
-  prove every i, levy in levies { is_among(levy.name, ended) == (i == at) }
-  prove staying(levies[..at], ended) == levies[..at]
-  prove staying(levies[at + 1..], ended) == levies[at + 1..]
-  prove levies == levies[..at] + [levies[at]] + levies[at + 1..]
 }
 
 proof fn renewed_taxes_fall(levies: [Levy], at: Int, was: Basis, now: Basis, proposal: Proposal) {
@@ -76,7 +71,6 @@ proof fn renewed_taxes_fall(levies: [Levy], at: Int, was: Basis, now: Basis, pro
   prove every levy in staying(levies, proposal.replaces) {
     tax_cents(proposal.district, levy, now) == tax_cents(proposal.district, levy, was)
   } by {
-    prove levy.name != proposal.levy.name
     taxable_is_kept(was, now, proposal, proposal.district, levy.name)
   }
 
@@ -98,7 +92,4 @@ proof fn renewed_tax_falls(was: Basis, now: Basis, proposal: Proposal) {
       is_covered(now.exemptions[i], proposal.district, proposal.levy.name)
     }
   }
-
-  prove taxable_cents(now.assessed, now.exemptions, proposal.district, proposal.levy.name)
-    <= taxable_cents(was.assessed, was.exemptions, proposal.district, renewed_by(proposal).name)
 }

@@ -38,6 +38,8 @@ proof fn full_ceiling_keeps_total(
     full_taxes_outside(today.districts[i].lines) == full_taxes_outside(later.districts[i].lines)
   } by {
     district = area.districts[i]
+
+    // On both bills, these taxes are sums over the levies, and no levy outside the ceiling changes.
     outside_follows_levies(today.districts[i], district, was)
     outside_follows_levies(later.districts[i], changed.districts[i], now)
     if i == home {
@@ -98,11 +100,6 @@ proof fn outside_follows_levies(billed: DistrictBill, district: District, basis:
   require is_district_bill_for(billed, district, basis)
   claim full_taxes_outside(billed.lines)
     == district.levies.sum(levy => outside_tax(district.name, levy, basis))
-
-  prove every i, line in billed.lines {
-    outside_tax(district.name, district.levies[i], basis)
-      == if line.levy.is_under_ceiling { 0 } else { full_tax(line) }
-  }
 }
 
 proof fn outside_levies_stay(
@@ -124,8 +121,6 @@ proof fn outside_levies_stay(
 
   claim (staying(levies, ended) + begun).sum(levy => outside_tax(district, levy, now))
     == levies.sum(levy => outside_tax(district, levy, was))
-
-  prove begun.sum(levy => outside_tax(district, levy, now)) == 0
 
   if levies.size > 0 {
     outside_levies_stay(district, levies[..levies.size - 1], ended, begun, was, now)
