@@ -143,7 +143,7 @@ pub fn compare(property: Property, area: TaxArea, proposal: Proposal) -> Compari
   home = area.districts.find_where(district => district.name == proposal.district)
     else fail NameError.unknown_proposal_district(proposal.district)
   names.check_replaced(area.districts[home], proposal.replaces)
-  failed = area_if_fails(area, home, proposal)
+  spec failed = area_if_fails(area, home, proposal)
   passed = area_if_passes(area, home, proposal)
   replaced = proposal.replaced_targets()
   proof names_carry_over(area, passed, home, property.exemptions, proposal, replaced)
@@ -155,7 +155,7 @@ pub fn compare(property: Property, area: TaxArea, proposal: Proposal) -> Compari
   proof rates_change(area, failed, home, expiring_in(proposal), [])
   proof rates_change(area, passed, home, proposal.replaces, [proposal.levy])
   carried = property_if_passes(property, proposal)
-  before = bills.calculate(property, failed)
+  before = bill_if_fails(property, area, home, proposal)
   after = bills.calculate(carried, passed)
   proposed = after.districts[home].lines.last() else never
   proof proposal_spares_others(
@@ -204,6 +204,19 @@ pub proof fn zero_is_compared_as_none(
       area_if_passes(area, home, proposal),
     )
   }
+}
+
+fn bill_if_fails(property: Property, area: TaxArea, home: Int, proposal: Proposal) -> Bill {
+  require 0 <= home < area.districts.size
+  claim if succeeds {
+    is_bill_for(result, property, area_if_fails(area, home, proposal))
+  }
+
+  claim fails == is_too_large(property, area_if_fails(area, home, proposal))
+
+  // This only saves copying the area.
+  if proposal.replaces.is_empty() { return bills.calculate(property, area) }
+  bills.calculate(property, area_if_fails(area, home, proposal))
 }
 
 fn replacement_for(
