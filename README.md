@@ -1,6 +1,6 @@
 # School Levy Tax Bill
 
-A library that shows what a proposed school levy would cost one house, and `levy-bill`, a small command that drives it. It builds the bill with and without the proposal, across every district that contains the property, and shows what each district gains or loses.
+A library that shows what a proposed school levy would cost one house, and `levy-bill`, a small command that drives it. It builds the bill with and without the proposal, across every district that contains the property, and shows what each district gains or loses. A proposal may also [renew or replace levies](#renewing-or-replacing-levies).
 
 ## Running it
 
@@ -28,24 +28,40 @@ Start from a copy of [the example](examples/maple-street.json). Dollars have up 
 | `property.market_value` | The value before any cap. Where only a fraction of value is assessed, give that fraction's worth. |
 | `property.last_assessment` | Optional. Leave it out for a new house, or if a sale resets the cap. Exactly 0 means the same as leaving it out, and any amount above 0 is taken at its word. |
 | `property.exemptions` | Optional. Each has a `name`, `takes_off` (`{"dollars": 26000}` or `{"percent": 50}`) and `covers`, a list of at least one `{"district": …}` or `{"district": …, "levy": …}`. It may name the proposed levy, and one that covers a whole district covers that district's proposal too. |
-| `area.assessment_cap` | Optional. The percentage by which an assessment may grow in a year. |
-| `area.rate_ceiling` | Optional. The most that the levies under the ceiling may charge together. |
+| `area.assessment_cap` | Optional. The percentage by which an assessment may grow in a year. 0 is taken at its word, and allows no growth, so leave it out if there's no cap. |
+| `area.rate_ceiling` | Optional. The most that the levies under the ceiling may charge together. 0 is taken at its word, and lets them charge nothing, so leave it out if there's no ceiling. |
 | `area.districts` | Each has a `name` and `levies`. A levy has a `name`, a `rate` and `is_under_ceiling`. |
-| `proposal` | A new `levy`, and the `district` that asks for it. To raise a levy, propose the difference under a new name, and add that name to the `covers` of each exemption that names the old levy. |
+| `proposal` | A new `levy`, and the `district` that asks for it. |
+| `proposal.replaces` | Optional. Levies of that district that the new one renews, raises or replaces. Each needs both `levy`, its name exactly as it's listed, and `expires`. |
 
-Unknown fields, repeated names, names that match nothing and exemptions that cover nothing are refused.
+Unknown fields, repeated names, a levy that's replaced twice, names that match nothing and exemptions that cover nothing are refused.
+
+## Renewing or replacing levies
+
+    "replaces": [{ "levy": "Operating", "expires": true }, { "levy": "Bond", "expires": false }]
+
+If the proposal passes, all of these end, and the new levy comes last in its district. If it fails, only those that expire end. The new levy may share a name with one that it replaces, but with no other of its district's. An empty list is the same as none.
+
+An exemption covers the new levy exactly when it names the whole district, the new levy's name, or every levy that's replaced. It's still taken only once. One that names a replaced levy, and doesn't cover the new one, is *lost*. An exemption may name a levy that's on only some of the bills.
+
+There are then three bills on the same assessment: at today's rates, if it fails and if it passes. [The report](examples/replacement.txt) for [this example](examples/replacement.json) ends:
+
+    If it passes, you'd pay $24.50 less than at today's rates.
+    If it fails, you'd pay $900.00 less than at today's rates.
+    The exemption "Homestead" wouldn't cover the new levy.
 
 ## The JSON output
-Here is [the example's](examples/maple-street.answer.json). Every field is always there. Dollars have 2 decimal places, and rates 6.
+Here is [the example's](examples/maple-street.answer.json). Every field but `replacement` is always there. Dollars have 2 decimal places, and rates 6.
 
 | Field | Meaning |
 |-|-|
-| `without_proposal`, `with_proposal` | The two bills. Each has `assessed`, `districts`, a `total`, and the `requested_rate` that the levies under the ceiling ask for together. |
+| `without_proposal`, `with_proposal` | The bills if it fails and if it passes. Each has `assessed`, `districts`, a `total`, and the `requested_rate` that the levies under the ceiling ask for together. |
 | a bill's `districts` | Each has a `name`, `lines`, a `total`, and what's `taxable` after the exemptions that name the whole district. |
 | a district's `lines` | Each has the `levy` as it was given, its own `taxable` value, its `billed_rate` and its `tax`. The proposed levy comes last. |
 | `changes` | For each `district`, the `amount` that it gains. A loss is negative. |
 | `proposed_tax` | What the proposed levy itself charges. |
-| `cost` | The change in the whole bill, which can be negative. |
+| `cost` | The bill if it passes, less the bill if it fails. That can be negative. |
+| `replacement` | Only if a levy is replaced. It has `today`, the bill at today's rates; `if_passes` and `if_fails`, which are that bill's total less today's; and `lost_exemptions`, their names in the order given. |
 
 ## How a bill is worked out
 1. The assessment is the market value, or last year's assessment plus the cap if that's less. With no cap or no last assessment, it's the market value.
@@ -55,11 +71,11 @@ Here is [the example's](examples/maple-street.answer.json). Every field is alway
 
 Every step rounds in the owner's favor, to a cent or a millionth of a mill. So where the ceiling is already full, a proposal can move a bill either way through rounding alone. For each levy, that's up to a cent, and another for each $10 million of taxable value.
 
-The report follows its verdict with "The ceiling is already full, so that change comes only from rounding." exactly when all of these are so:
-- The cost isn't 0.
-- The area has a ceiling, and the proposed levy is under it.
-- Without the proposal, the levies under the ceiling already ask for the ceiling or more.
-- All the levies under the ceiling, the proposed one too, have the same taxable value.
+The report follows its verdict, or either of a replacement's "If" lines, with "The ceiling is already full, so that change comes only from rounding." exactly when all of these are so of the two bills that the line compares:
+- Their totals differ.
+- The area has a ceiling, and on both bills the levies under it ask for that much or more. A ceiling that's only nearly full gets no such line.
+- Every levy that ends or begins between them is under the ceiling.
+- All the levies under the ceiling, on both bills, have the same taxable value.
 
 [NOTES.md](NOTES.md) has the rules to check against your state's law.
 
@@ -68,7 +84,7 @@ Add it to your project, where DIR is this folder and `civic` is any scope that y
 
     stet add DIR civic/levy_bill
 
-`compare` returns both bills, and `calculate(property, area)` returns one. Each checks the names, and can fail with a `NameError` or `TooLarge`. [levy_bill.stet](levy_bill.stet) lists all that you can import.
+`compare` returns all that `--json` prints, and `calculate(property, area)` returns one bill. Each checks the names, and can fail with a `NameError` or `TooLarge`. [levy_bill.stet](levy_bill.stet) lists all that you can import.
 
 ```stet
 import civic/levy_bill { District, Levy, Property, Proposal, TaxArea }
@@ -96,15 +112,22 @@ These are proved of `compare` and `calculate`, for every input.
 - Each tax is its taxable value times its billed rate, rounded down. The taxes add up to their district's amount, and the districts' amounts to the bill, exactly.
 
 **The proposal**
-- The cost is the difference between the two bills, and the districts' changes add up to it.
-- A proposal never raises another levy's tax, and never costs more than its own. It changes another levy only if both are under the ceiling.
+- The cost is the difference between the bills if it passes and if it fails, and the districts' changes add up to it.
+- Passing raises another levy's tax over failing, or costs more than its own tax, only if it leaves less asked under the ceiling. That takes replacing a levy that wasn't expiring.
+- It changes a levy that stays only if that one is under the ceiling, and passing changes what's asked there.
+
+**A renewal or a replacement**
+- Each of the three bills has just the levies that it should, and `if_passes` and `if_fails` are the differences from today's.
+- Renewing one levy at its rate, on its side of the ceiling, under any name, never costs more than today's rates do, and leaves every other tax as it is today.
+- The new levy's taxable value is lowered once by each exemption that names its district, its name or every replaced levy, and by no other.
+- `lost_exemptions` has each exemption that covers a replaced levy today and wouldn't cover the new one, in the order given, and no other. That the report prints them is only tested.
 
 **What's answered and what's refused**
-- You get a `NameError` exactly when two districts, two exemptions or two of a district's levies share a name, when an exemption's `covers` is empty, or when an exemption or the proposal names something that isn't there. The proposed levy counts as one of its district's. Names are shared if Stet's `unicode.name_key` gives them the same key. The mistake that the error describes is really in the input.
+- You get a `NameError` exactly when two districts, two exemptions or two of a district's levies share a name, when an exemption's `covers` is empty, when a levy is replaced twice, or when an exemption or the proposal names something that isn't there. The proposed levy counts as one of its district's, but may share a name with one that it replaces. Names are shared if Stet's `unicode.name_key` gives them the same key. The mistake that the error describes is really in the input.
 - Anything else is answered, unless a bill's total passes about $92 quadrillion, or the rates under the ceiling about 9 trillion mills. Neither can happen if all the rates, with the proposal's, come to at most 1,000 mills.
 - Both calls finish, and neither crashes unless memory runs out.
 
-One thing is proved of the command. It decides to blame rounding only when, with no rates or taxes rounded, the two bills would be equal. That the report then has that line, and has it whenever it should, is only tested.
+One thing is proved of the command. It decides to blame rounding only when, with no rates or taxes rounded, the two bills that it's comparing would be equal. That the report then has that line, and has it whenever it should, is only tested.
 
 The other proofs begin with the values that the library is given, and stop at those that it returns. They know an exemption only by its name, so one that's entered under two different names counts twice.
 
@@ -116,4 +139,4 @@ The other proofs begin with the values that the library is given, and stop at th
 - That the order of the input changes no amount.
 - That another project can add the library and run the example above.
 
-Both bills are also compared with a separate plain model on generated inputs, and a script runs 10,000 districts through the command. The time grows with the number of levies times the number of things that the exemptions cover, and 10,000 of each take about a second. So limit the size of a question that comes from a stranger.
+The bills and the lost exemptions are also compared with a separate plain model on generated inputs, and a script runs 10,000 districts, and a replacement of 10,000 levies, through the command. The time grows with the number of levies times the number of things that the exemptions cover, and 10,000 of each take a second or two. So limit the size of a question that comes from a stranger.
