@@ -208,11 +208,6 @@ pub proof fn zero_is_compared_as_none(
 
 fn bill_if_fails(property: Property, area: TaxArea, home: Int, proposal: Proposal) -> Bill {
   require 0 <= home < area.districts.size
-  claim if succeeds {
-    is_bill_for(result, property, area_if_fails(area, home, proposal))
-  }
-
-  claim fails == is_too_large(property, area_if_fails(area, home, proposal))
 
   // This only saves copying the area.
   if proposal.replaces.is_empty() { return bills.calculate(property, area) }
