@@ -1,7 +1,10 @@
 # Notes
 
+## Open questions about the spec
+1. **May improvements take an assessment above the market value?** They're meant to be "added in full", but rule 1 says that an assessment is never above what the property is worth. Where the two clash, the rule is kept, and the sum stops at the market value. If Maple Street were worth $230,000, its $40,000 garage would take it from $206,000 to $230,000, and not to $246,000. The report would say "That includes $24,000.00 for improvements." So an owner who gives the market value from before the work may be shown too low a bill.
+
 ## Rules that must always hold
-1. A last assessment of 0 gives me the same answer as none. With any other, my assessment never grows by more than the cap. It's never above what my property is worth.
+1. A last assessment of 0 gives me the same answer as none. With any other, apart from my improvements, my assessment never grows by more than the cap. Even with them, it's never above what my property is worth.
 2. An exemption reduces only the levies that it covers, and never makes a value negative.
 3. The levies under the ceiling never exceed it together, in rate or in dollars. They're reduced only when they would, and then all in the same proportion.
 4. A levy outside the ceiling is charged at its full rate.
@@ -12,8 +15,11 @@
 9. The report blames rounding only when, with no rates or taxes rounded, the two bills that it's comparing would be equal.
 10. Renewing one levy at its rate, on its side of the ceiling, under any name, never costs me more than today's rates do, and leaves every other tax as today.
 11. I'm told of every exemption that I'd lose, and of no other.
+12. Improvements never lower my assessment, or raise it by more than their value.
 
 ## Other rules
+- Improvements may be more than the market value, and aren't refused for it.
+- The report's line on improvements gives what they added to the assessment, which is less than their value if the market value stopped them. If they added nothing, there's no line.
 - The ceiling is on the sum of the rates, and takes no account of exemptions. So a levy that an owner is exempt from still uses up room under it, and a proposal can *lower* that owner's bill.
 - Taxes round down to the cent, and the leftover cents aren't handed out. A county that rounds to the nearest cent may bill a cent more for each levy.
 - A district and each of its levies have their own taxable values. The district's is lowered only by exemptions that name the whole district, and not by one that names every one of its levies.
@@ -21,6 +27,7 @@
 - An exemption is reported as lost even if it takes nothing off, or if other exemptions leave nothing to tax.
 - A district whose levies have all ended stays on the bill, with no lines and a total of 0.
 - A name is repeated even if the two differ in case, in spaces at their ends or in how an accent is encoded, so "County" and "county " can't both be listed. An exemption or a proposal has to spell a district or a levy exactly as it's listed.
+- When levies are merged, the new levy's name can decide whether an exemption covers it. One that names only "Operating" covers all of a merged levy named "Operating", and is lost under any other name.
 - A new levy named "operating" may replace "Operating", but an exemption that names "Operating" doesn't name the new levy. It carries over only if it names every levy that's replaced.
 - A mistake in `replaces` is reported ahead of a clash with the new levy's name, and of any mistake in the exemptions.
 - A blank name is accepted, and an invisible character, such as a zero-width space, makes a name different.
