@@ -6,6 +6,10 @@ test "a single bill for a new house" {
   expect calculate(Property { ..house(), last_assessment: 0 }, town()).total == 3_017
 }
 
+test "a single bill counts improvements" {
+  expect calculate(Property { ..house(), improvements: 40_000 }, town()).total == 2_436.50
+}
+
 test "a single bill can't count an exemption twice" {
   property = Property { ..house(), exemptions: house().exemptions + house().exemptions }
   expect calculate(property, town()) fails :repeated_exemption("Homestead")

@@ -1,10 +1,22 @@
 // Limits how fast an assessment grows.
 import ./units { Amount, Growth, Usd, whole_in_percent_units }
 
-// Returns this year's assessment: the market value, or last year's assessment plus the cap if
-// that's less. With no cap or no earlier assessment, it's the market value. An earlier assessment
-// of 0 means that there was none.
-pub fn assessed_value(market_value: Amount, last_assessment: Amount?, cap: Growth?) -> Amount {
+// Returns this year's assessment. The cap doesn't hold improvements back, but the market value
+// does, so they add nothing where no cap applies.
+pub fn assessed_value(
+  market_value: Amount,
+  last_assessment: Amount?,
+  cap: Growth?,
+  improvements: Amount,
+) -> Amount {
+  capped = capped_value(market_value, last_assessment, cap)
+  capped + min(improvements, market_value - capped)
+}
+
+// Returns the assessment before improvements: the market value, or last year's assessment plus the
+// cap if that's less. With no cap or no earlier assessment, it's the market value. An earlier
+// assessment of 0 means that there was none.
+pub fn capped_value(market_value: Amount, last_assessment: Amount?, cap: Growth?) -> Amount {
   // Nobody is assessed on more than their property is worth.
   claim result <= market_value
   claim if last_assessment is none or last_assessment == 0 or cap is none { result == market_value }

@@ -14,6 +14,7 @@ pub data Property is Json {
   market_value: Amount,
   last_assessment: Amount? = none,
   exemptions: List<Exemption> = [],
+  improvements: Amount = 0,  // the value of what's been built since the last assessment
 }
 
 // Districts and their lines are in the order that they were given in.
@@ -77,7 +78,7 @@ pub fn calculate(property: Property, area: TaxArea) -> Bill {
 
   proof modest_rates_fit(property, area)
   basis = Basis {
-    assessed: assessed_value(property.market_value, property.last_assessment, area.assessment_cap),
+    assessed: assess(property, area),
     exemptions: property.exemptions,
     requested: requested_rate(area.districts),
     ceiling: area.rate_ceiling,
@@ -134,6 +135,12 @@ pub proof fn zero_is_billed_as_none(zero: Property, blank: Property, area: TaxAr
   }
 }
 
+fn assess(property: Property, area: TaxArea) -> Amount {
+  assessed_value(
+    property.market_value, property.last_assessment, area.assessment_cap, property.improvements,
+  )
+}
+
 fn Basis.bill_district(self, district: District) -> DistrictBill {
   claim if succeeds { is_district_bill_for(result, district, self) }
   claim if succeeds { result.total.units == district_cents(district, self) }
@@ -164,8 +171,7 @@ fn Basis.bill_levy(self, district: Str, levy: Levy) -> Line {
 
 pub spec fn is_bill_for(bill: Bill, property: Property, area: TaxArea) -> Bool {
   basis = basis_of(bill, property, area)
-  bill.assessed
-      == assessed_value(property.market_value, property.last_assessment, area.assessment_cap)
+  bill.assessed == assess(property, area)
     and bill.requested_rate.units == requested_units(area.districts)
     and bill.districts.size == area.districts.size
     and every i, district in area.districts {
@@ -220,7 +226,7 @@ spec fn district_cents(district: District, basis: Basis) -> Int {
 pub spec fn is_too_large(property: Property, area: TaxArea) -> Bool {
   if requested_units(area.districts) > Int.max_value() { return true }
   basis = Basis {
-    assessed: assessed_value(property.market_value, property.last_assessment, area.assessment_cap),
+    assessed: assess(property, area),
     exemptions: property.exemptions,
     requested: Mills.units(requested_units(area.districts)),
     ceiling: area.rate_ceiling,

@@ -29,6 +29,7 @@ data PlainExemption { relief: PlainRelief, places: List<Place>, positions: List<
 pub data World {
   value: Cents,
   last: Cents?,
+  built: Cents?,
   cap: PerMillion?,
   ceiling: Micromills?,
   exemptions: List<PlainExemption>,
@@ -104,12 +105,18 @@ pub fn World.lost_exemptions(self) -> List<Text> {
   lost
 }
 
-fn World.taxable(self, position: Int) -> Int {
+pub fn World.assessed(self) -> Int {
   var assessed: Int = @value
   if @last is some(last) and last != 0 and @cap is some(cap) {
     assessed = min(assessed, last * (1_000_000 + cap) / 1_000_000)
+    if @built is some(built) { assessed += built }
   }
 
+  min(assessed, @value)
+}
+
+fn World.taxable(self, position: Int) -> Int {
+  assessed = @assessed()
   var taxable = assessed
   for exemption in @exemptions {
     if @is_covered(position, exemption) {
@@ -183,6 +190,12 @@ pub fn World.with_each_ceiling(self) -> World {
   World { ..self, ceiling }
 }
 
+// Has a test try the drawn property, and one that the cap holds far below its value, since few that
+// are drawn leave room for their improvements.
+pub fn World.with_each_assessment(self) -> World {
+  each(self, World { ..self, value: 100_000_000, last: 20_000_033, cap: @cap else 30_000 })
+}
+
 pub fn World.replacing_nothing(self) -> World {
   World { ..self, levies: @levies.map(levy => PlainLevy { ..levy, fate: :stays }) }
 }
@@ -208,6 +221,7 @@ pub fn World.area(self) -> TaxArea {
 pub fn World.property(self) -> Property {
   var property = Property { market_value: Usd.units(@value) }
   if @last is some(last) { property.last_assessment = Usd.units(last) }
+  if @built is some(built) { property.improvements = Usd.units(built) }
   for number, exemption in @exemptions {
     var covers = exemption.places.map(place => Target { district: place.name })
     for position in @covered_positions(exemption) {
@@ -254,6 +268,17 @@ test "a replacement's figures and lost exemptions match the model" (world: World
     expect replacement.if_passes.units == world.owed(:passed).sum() - today.sum()
     expect replacement.if_fails.units == world.owed(:failed).sum() - today.sum()
     expect replacement.lost_exemptions == world.lost_exemptions()
+  }
+}
+
+test "every bill has the model's assessment" (drawn: World) {
+  world = drawn.with_each_assessment()
+  comparison = proposals.compare(world.property(), world.area(), world.proposal())
+  expect comparison.without_proposal.assessed.units == world.assessed()
+  expect comparison.with_proposal.assessed.units == world.assessed()
+  expect cents_owed(comparison.with_proposal) == world.owed(:passed)
+  if comparison.replacement is some(replacement) {
+    expect replacement.today.assessed.units == world.assessed()
   }
 }
 

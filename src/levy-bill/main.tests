@@ -1,5 +1,5 @@
 // These tests run the real main on a simulated machine.
-import levy_bill { Bill, Comparison }
+import levy_bill { Amount, Bill, Comparison }
 import tasks
 import server/scenarios { CommandResult, run_command, start_command }
 import ../samples { house, limited, town }
@@ -179,6 +179,86 @@ test "a mistake in a replacement is explained, and no bill is printed" with scen
   with_tool(() => {
     expect run_command("", input: replacing(name, "3", replaces))
       == CommandResult { exit_code: 1, stderr: "levy-bill: {message}\n" }
+  })
+}
+
+fn improved(question: Str, improvements: Str = "40000") -> Text {
+  question.replace(`"exemptions":`, "\"improvements\": {improvements}, \"exemptions\":")
+}
+
+fn comparison_for(question: Str) -> Comparison {
+  json.decode_strict<Comparison>(answer(question, true))
+}
+
+fn taxable_by_levy(bill: Bill) -> List<Amount> {
+  bill.districts.flat_map(district => district.lines).map(line => line.taxable)
+}
+
+test "a new garage is taxed on both bills" {
+  comparison = comparison_for(improved(example))
+  expect taxable_by_levy(comparison.without_proposal) == [220_000, 246_000, 220_000, 246_000]
+  expect taxable_by_levy(comparison.with_proposal) == [220_000, 246_000, 220_000, 246_000, 246_000]
+  expect comparison.without_proposal.total == 2_436.50
+  expect comparison.with_proposal.total == 2_601.10
+  expect comparison.changes.map(change => change.amount) == [-132, -73.80, 370.40]
+  expect comparison.cost == 164.60
+}
+
+test "a percentage comes off the improvements too" {
+  comparison = comparison_for(improved(example.replace(`"dollars": 26000`, `"percent": 50`)))
+  expect taxable_by_levy(comparison.without_proposal) == [123_000, 246_000, 123_000, 246_000]
+  expect comparison.without_proposal.total == 1_660.50
+  expect comparison.with_proposal.total == 1_980.30
+}
+
+test "all three of a renewal's bills count improvements" {
+  question = improved(replacing("Operating", "6", operating_expires))
+  comparison = comparison_for(question)
+  renewal = comparison.replacement else panic("a renewal has a bill at today's rates")
+  bills = [renewal.today, comparison.without_proposal, comparison.with_proposal]
+  expect bills.all(bill => bill.assessed == 246_000)
+  expect bills.map(bill => bill.total) == [2_436.50, 1_336.50, 2_544.63]
+  expect renewal.if_passes == 108.13
+}
+
+test "improvements are added to the cent" {
+  question = improved(example.replace("200000", "100000.33"), "12345.67")
+  comparison = comparison_for(question)
+  expect comparison.without_proposal.assessed == 115_346 and comparison.cost == 99.28
+}
+
+test "a cap of 0 doesn't hold improvements back" {
+  comparison = comparison_for(improved(example.replace(`cap": 3`, `cap": 0`)))
+  expect comparison.without_proposal.assessed == 240_000 and comparison.cost == 161.60
+}
+
+test "improvements change no answer where no cap applies" {
+  uncapped = each(
+    example.replace(`"assessment_cap": 3,`, ""),
+    example.replace(`"last_assessment": 200000,`, ""),
+    example.replace("200000", "0"),
+  )
+
+  comparison = comparison_for(improved(uncapped))
+  expect comparison.without_proposal.assessed == 300_000 and comparison.cost == 191.60
+  said = answer(improved(uncapped), false)
+  expect said == answer(uncapped, false) and not said.contains("improvements")
+}
+
+test "improvements of 0 are answered as if they were left out" {
+  question = improved(example, "0")
+  expect question.contains(`"improvements": 0`)
+  expect answer(question, false) == example_report
+  expect answer(question, true) == example_answer
+}
+
+test "a mistake in the improvements is explained, and no bill is printed" with scenarios {
+  (amount, message) =
+    each(("-1", "must be at least 0"), ("0.001", "must have at most 2 digits after the point"))
+  stderr = "levy-bill: \"property.improvements\": {message}\n"
+  with_tool(() => {
+    expect run_command("", input: improved(example, amount))
+      == CommandResult { exit_code: 1, stderr }
   })
 }
 

@@ -56,9 +56,7 @@ proof fn modest_rates_fit(property: Property, area: TaxArea) {
 
   if all_rate_units(area.districts) <= 1_000_000_000 {
     basis = Basis {
-      assessed: assessed_value(
-        property.market_value, property.last_assessment, area.assessment_cap,
-      ),
+      assessed: assess(property, area),
       exemptions: property.exemptions,
       requested: Mills.units(requested_units(area.districts)),
       ceiling: area.rate_ceiling,
