@@ -77,3 +77,9 @@ pub fn calculate(property: Property, area: TaxArea) -> Bill fails NameError | To
   names.check(area.districts, property.exemptions)
   bills.calculate(property, area)
 }
+
+// Returns what the property's improvements add to its assessment. That's less than their value if
+// they'd take it past the market value, and 0 where no cap holds it down.
+pub fn assessed_improvements(property: Property, area: TaxArea) -> Amount {
+  bills.assessed_improvements(property, area)
+}

@@ -3,7 +3,7 @@ part proofs/bills
 
 import json { Json }
 import ./areas { District, Levy, TaxArea }
-import ./assessment { assessed_value }
+import ./assessment { assessed_value, capped_value }
 import ./ceiling {
   billed_rate, billed_units, granted_to, granted_units, rates_fit, requested_rate, requested_units,
 }
@@ -133,6 +133,12 @@ pub proof fn zero_is_billed_as_none(zero: Property, blank: Property, area: TaxAr
   claim if calculate(zero, area) returns one and calculate(blank, area) returns other {
     one == other
   }
+}
+
+// Returns how much of the assessment is for improvements.
+pub fn assessed_improvements(property: Property, area: TaxArea) -> Amount {
+  assess(property, area)
+    - capped_value(property.market_value, property.last_assessment, area.assessment_cap)
 }
 
 fn assess(property: Property, area: TaxArea) -> Amount {

@@ -225,6 +225,7 @@ test "improvements are added to the cent" {
   question = improved(example.replace("200000", "100000.33"), "12345.67")
   comparison = comparison_for(question)
   expect comparison.without_proposal.assessed == 115_346 and comparison.cost == 99.28
+  expect answer(question, false).lines()[2] == "That includes $12,345.67 for improvements."
 }
 
 test "a cap of 0 doesn't hold improvements back" {

@@ -25,7 +25,7 @@ pub fn render(
 ) -> Text {
   if comparison.replacement is some(replacement) {
     return [
-      assessment(property, replacement.today),
+      assessment(property, area, replacement.today),
       "At today's rates\n" + itemize(replacement.today, area),
       "If it fails\n" + itemize(comparison.without_proposal, area),
       "If it passes\n" + itemize(comparison.with_proposal, area),
@@ -35,7 +35,7 @@ pub fn render(
   }
 
   [
-    assessment(property, comparison.without_proposal),
+    assessment(property, area, comparison.without_proposal),
     "Without the proposal\n" + itemize(comparison.without_proposal, area),
     "With the proposal\n" + itemize(comparison.with_proposal, area),
     "Change by district\n" + changes(comparison),
@@ -43,7 +43,7 @@ pub fn render(
   ].join("\n")
 }
 
-fn assessment(property: Property, bill: Bill) -> Text {
+fn assessment(property: Property, area: TaxArea, bill: Bill) -> Text {
   remark = if bill.assessed < property.market_value {
     ", held down by the assessment cap"
   } else {
@@ -51,6 +51,13 @@ fn assessment(property: Property, bill: Bill) -> Text {
   }
 
   "Market value {dollars(property.market_value)}\nAssessed at {dollars(bill.assessed)}{remark}\n"
+    + improvements_note(property, area)
+}
+
+fn improvements_note(property: Property, area: TaxArea) -> Text {
+  added = levy_bill.assessed_improvements(property, area)
+  if added == 0 { return "" }
+  "That includes {dollars(added)} for improvements.\n"
 }
 
 fn itemize(bill: Bill, area: TaxArea) -> Text {

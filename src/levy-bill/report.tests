@@ -41,6 +41,50 @@ test "the cap isn't credited for a value that fell" {
   expect report.starts_with("Market value $150,000.00\nAssessed at $150,000.00\n")
 }
 
+fn first_section(report: Str) -> List<Str> { report.cut_text("\n\n").0.lines() }
+
+test "improvements are reported under the assessment, for a new levy or a renewal" {
+  property = Property { ..house(), improvements: 40_000 }
+  report = each(
+    report_for(property, town(), limited("Technology", 3)),
+    report_for(property, town(), limited("Operating", 6), [expiring("Operating")]),
+  )
+
+  expect first_section(report) == [
+    "Market value $300,000.00",
+    "Assessed at $246,000.00, held down by the assessment cap",
+    "That includes $40,000.00 for improvements.",
+  ]
+}
+
+test "improvements that reach the market value are reported by what they added" {
+  property = Property { ..house(), market_value: 230_000, improvements: 40_000 }
+  report = report_for(property, town(), limited("Technology", 3))
+  expect first_section(report) == [
+    "Market value $230,000.00",
+    "Assessed at $230,000.00",
+    "That includes $24,000.00 for improvements.",
+  ]
+}
+
+test "improvements that added nothing aren't mentioned" {
+  property = Property { ..house(), market_value: each(150_000, 206_000), improvements: 40_000 }
+  expect not report_for(property, town(), limited("Technology", 3)).contains("improvements")
+}
+
+test "the line on improvements matches the model" (drawn: World) {
+  world = drawn.with_each_assessment()
+  comparison = levy_bill.compare(world.property(), world.area(), world.proposal())
+  report = render(world.property(), world.area(), world.proposal(), comparison)
+  lines = first_section(report)
+  added = Usd.units(world.assessed() - World { ..world, built: none }.assessed())
+  if added == 0 {
+    expect lines.size == 2
+  } else {
+    expect lines is [_, _, line] and line == "That includes {dollars(added)} for improvements."
+  }
+}
+
 fn last_section(report: Str) -> List<Str> {
   (report.split_text("\n\n").last() else panic("a report has sections")).lines()
 }
