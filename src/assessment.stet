@@ -9,6 +9,20 @@ pub fn assessed_value(
   cap: Growth?,
   improvements: Amount,
 ) -> Amount {
+  spec unimproved = capped_value(market_value, last_assessment, cap)
+
+  claim result.units == min(unimproved.units + improvements.units, market_value.units)
+  claim if last_assessment is none or last_assessment == 0 or cap is none { result == market_value }
+
+  // Whatever was built, nobody is assessed on more than their property is worth, or on nothing.
+  claim result <= market_value
+  claim if market_value > 0 { result > 0 }
+
+  // Apart from improvements, an assessment never grows by more than the cap.
+  claim if last_assessment is some(last) and last > 0 and cap is some(growth) {
+    is_within_cap(result.units - improvements.units, last, growth)
+  }
+
   capped = capped_value(market_value, last_assessment, cap)
   capped + min(improvements, market_value - capped)
 }

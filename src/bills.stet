@@ -104,6 +104,7 @@ pub fn calculate(property: Property, area: TaxArea) -> Bill {
 pub proof fn exemption_does_no_harm(property: Property, exempt: Property, at: Int, area: TaxArea) {
   require exempt.market_value == property.market_value
   require exempt.last_assessment == property.last_assessment
+  require exempt.improvements == property.improvements
   require 0 <= at < exempt.exemptions.size, exempt.exemptions.without(at) == property.exemptions
   claim if calculate(property, area) returns before and calculate(exempt, area) returns after {
     every i, district in before.districts {
@@ -132,6 +133,14 @@ pub proof fn zero_is_billed_as_none(zero: Property, blank: Property, area: TaxAr
   claim (calculate(zero, area) succeeds) == (calculate(blank, area) succeeds)
   claim if calculate(zero, area) returns one and calculate(blank, area) returns other {
     one == other
+  }
+}
+
+// Improvements never lower an assessment, or raise it by more than their value.
+pub proof fn improvements_are_billed_fairly(plain: Property, improved: Property, area: TaxArea) {
+  require plain == Property { ..improved, improvements: 0 }
+  claim if calculate(plain, area) returns before and calculate(improved, area) returns after {
+    is_improved(before, after, improved, area)
   }
 }
 
@@ -177,7 +186,11 @@ fn Basis.bill_levy(self, district: Str, levy: Levy) -> Line {
 
 pub spec fn is_bill_for(bill: Bill, property: Property, area: TaxArea) -> Bool {
   basis = basis_of(bill, property, area)
-  bill.assessed == assess(property, area)
+  assessed = assessed_value(
+    property.market_value, property.last_assessment, area.assessment_cap, property.improvements,
+  )
+
+  bill.assessed == assessed
     and bill.requested_rate.units == requested_units(area.districts)
     and bill.districts.size == area.districts.size
     and every i, district in area.districts {
@@ -205,6 +218,12 @@ internal spec fn is_line_for(line: Line, district: Str, levy: Levy, basis: Basis
     and line.taxable.units == taxable_cents(basis.assessed, basis.exemptions, district, levy.name)
     and line.billed_rate.units == billed_units(levy, basis.requested.units, basis.ceiling)
     and line.tax.units == line.taxable.units * line.billed_rate.units / 1_000_000_000
+}
+
+// The assessment rose by no more than the improvements' value, and by just what the owner is told.
+internal spec fn is_improved(before: Bill, after: Bill, improved: Property, area: TaxArea) -> Bool {
+  rise = after.assessed - before.assessed
+  0 <= rise <= improved.improvements and rise == assessed_improvements(improved, area)
 }
 
 internal spec fn basis_of(bill: Bill, property: Property, area: TaxArea) -> Basis {

@@ -7,7 +7,7 @@ import json { Json }
 import ./areas { District, Levy, TaxArea }
 import ./bills {
   Basis, Bill, DistrictBill, Line, Property, all_rate_units, basis_of, is_bill_for,
-  is_district_bill_for, is_line_for, is_too_large, tax_cents,
+  is_district_bill_for, is_improved, is_line_for, is_too_large, tax_cents,
 }
 import ./ceiling { requested_by, requested_units }
 import ./exemptions { Exemption, Target, is_covered, relief_cents, taxable_cents }
@@ -206,6 +206,24 @@ pub proof fn zero_is_compared_as_none(
   }
 }
 
+// Improvements add the same to the assessment on every bill, and never more than their value.
+pub proof fn improvements_are_compared_fairly(
+  plain: Property,
+  improved: Property,
+  area: TaxArea,
+  proposal: Proposal,
+) {
+  require plain == Property { ..improved, improvements: 0 }
+  claim if compare(plain, area, proposal) returns before
+      and compare(improved, area, proposal) returns after {
+    is_improved(before.without_proposal, after.without_proposal, improved, area)
+      and is_improved(before.with_proposal, after.with_proposal, improved, area)
+      and if after.replacement is some(now) {
+        before.replacement is some(was) and is_improved(was.today, now.today, improved, area)
+      }
+  }
+}
+
 fn bill_if_fails(property: Property, area: TaxArea, home: Int, proposal: Proposal) -> Bill {
   require 0 <= home < area.districts.size
 
@@ -279,6 +297,7 @@ internal fn area_if_passes(area: TaxArea, home: Int, proposal: Proposal) -> TaxA
 internal fn property_if_passes(property: Property, proposal: Proposal) -> Property {
   claim result.market_value == property.market_value
   claim result.last_assessment == property.last_assessment
+  claim result.improvements == property.improvements
   claim are_after_passing(result.exemptions, property.exemptions, proposal)
   claim if proposal.replaces.is_empty() { result == property }
 

@@ -24,6 +24,7 @@ pub fn without_levies(area: TaxArea, home: Int, ended: [Replaced]) -> TaxArea {
 pub fn carry_exemptions(property: Property, replaced: [Target], proposed: Target) -> Property {
   claim result.market_value == property.market_value
   claim result.last_assessment == property.last_assessment
+  claim result.improvements == property.improvements
   claim are_carried(result.exemptions, property.exemptions, replaced, proposed)
 
   exemptions = property.exemptions.map(exemption => carry(exemption, replaced, proposed))
