@@ -22,6 +22,13 @@ grep -qF 'would add $250,000,000.00' report
 grep -qF '"total": 4500000000.00' report.json
 grep -qF '"cost": 250000000.00' report.json
 
+# The same assessment, made of a capped one and improvements, gives the same bills.
+sed 's/"market_value":1000000000/"market_value":2e9,"last_assessment":5e8,"improvements":4e8/
+  s/"rate_ceiling"/"assessment_cap":20,&/' large.json > improved.json
+"$PROGRAM" improved.json > improved
+grep -qF 'That includes $400,000,000.00 for improvements.' improved
+"$PROGRAM" --json improved.json | cmp - report.json
+
 # The report is larger than a pipe holds, so a reader that stops early loses the rest of it.
 { "$PROGRAM" large.json 2> err || echo $? > code; } | head -n 1 > first_line
 echo 3 | diff - code
