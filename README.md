@@ -27,6 +27,7 @@ Start from a copy of [the example](examples/maple-street.json). Dollars have up 
 |-|-|
 | `property.market_value` | The value before any cap. Where only a fraction of value is assessed, give that fraction's worth. |
 | `property.last_assessment` | Optional. Leave it out for a new house, or if a sale resets the cap. Exactly 0 means the same as leaving it out, and any amount above 0 is taken at its word. |
+| `property.improvements` | Optional. The value of what's been built since the last assessment, which the cap doesn't hold back. Include it in `market_value` too, since an assessment never passes that. 0 means the same as leaving it out. |
 | `property.exemptions` | Optional. Each has a `name`, `takes_off` (`{"dollars": 26000}` or `{"percent": 50}`) and `covers`, a list of at least one `{"district": …}` or `{"district": …, "levy": …}`. It may name the proposed levy, and one that covers a whole district covers that district's proposal too. |
 | `area.assessment_cap` | Optional. The percentage by which an assessment may grow in a year. 0 is taken at its word, and allows no growth, so leave it out if there's no cap. |
 | `area.rate_ceiling` | Optional. The most that the levies under the ceiling may charge together. 0 is taken at its word, and lets them charge nothing, so leave it out if there's no ceiling. |
@@ -64,10 +65,16 @@ Here is [the example's](examples/maple-street.answer.json). Every field but `rep
 | `replacement` | Only if a levy is replaced. It has `today`, the bill at today's rates; `if_passes` and `if_fails`, which are that bill's total less today's; and `lost_exemptions`, their names in the order given. |
 
 ## How a bill is worked out
-1. The assessment is the market value, or last year's assessment plus the cap if that's less. With no cap or no last assessment, it's the market value.
+1. The assessment is the market value, or last year's assessment plus the cap, and then plus any improvements, if that's less. With no cap or no last assessment, it's the market value.
 2. A levy's taxable value is the assessment less the exemptions that cover it, and at least 0. A percentage is of the whole assessment.
 3. If the rates under the ceiling add up to more than it, each is multiplied by the ceiling over their sum.
 4. Each tax is the taxable value times the billed rate.
+
+When improvements have added to the assessment, the report says how much they added:
+
+    Market value $300,000.00
+    Assessed at $246,000.00, held down by the assessment cap
+    That includes $40,000.00 for improvements.
 
 Every step rounds in the owner's favor, to a cent or a millionth of a mill. So where the ceiling is already full, a proposal can move a bill either way through rounding alone. For each levy, that's up to a cent, and another for each $10 million of taxable value.
 
@@ -84,7 +91,7 @@ Add it to your project, where DIR is this folder and `civic` is any scope that y
 
     stet add DIR civic/levy_bill
 
-`compare` returns all that `--json` prints, and `calculate(property, area)` returns one bill. Each checks the names, and can fail with a `NameError` or `TooLarge`. [levy_bill.stet](levy_bill.stet) lists all that you can import.
+`compare` returns all that `--json` prints, and `calculate(property, area)` returns one bill. Each checks the names, and can fail with a `NameError` or `TooLarge`. Both count a `Property`'s `improvements`, and `assessed_improvements(property, area)` returns what those add to the assessment. [levy_bill.stet](levy_bill.stet) lists all that you can import.
 
 ```stet
 import civic/levy_bill { District, Levy, Property, Proposal, TaxArea }
@@ -105,7 +112,9 @@ fn main() {
 These are proved of `compare` and `calculate`, for every input.
 
 **The bill**
-- An assessment is the largest amount that's within both the cap and the market value. A property that's worth something is never assessed at 0.
+- Before improvements, an assessment is the largest amount that's within both the cap and the market value. They're then added in full, unless that would pass the market value, where it stops. A property that's worth something is never assessed at 0.
+- Apart from improvements, an assessment never grows by more than the cap. With no cap or no last assessment, it's the market value, whatever was built.
+- Improvements never lower an assessment, or raise it by more than their value. On every bill, they raise it by just what `assessed_improvements` returns. That the report prints that amount is only tested.
 - The cap doesn't apply with no last assessment. One of 0 gives the same bills and cost as none, and either both are answered or both are refused.
 - An exemption reduces only the levies that it covers, and never makes a value negative. One more exemption never raises a tax.
 - The levies under the ceiling never exceed it together, either in rate or in dollars on the assessment. They're reduced only if they would, and then in proportion. Their rates then fall short of the ceiling by at most a millionth of a mill for each levy on the bill. Those outside it keep their full rates.
