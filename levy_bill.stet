@@ -81,5 +81,7 @@ pub fn calculate(property: Property, area: TaxArea) -> Bill fails NameError | To
 // Returns what the property's improvements add to its assessment. That's less than their value if
 // they'd take it past the market value, and 0 where no cap holds it down.
 pub fn assessed_improvements(property: Property, area: TaxArea) -> Amount {
+  claim same as bills.assessed_improvements
+
   bills.assessed_improvements(property, area)
 }
