@@ -18,7 +18,7 @@
 12. Improvements never lower my assessment, or raise it by more than their value.
 
 ## Other rules
-- Improvements may be more than the market value, and aren't refused for it.
+- Improvements may be more than the market value, and aren't refused for it. `"improvements": null` is refused, as a null market value is.
 - The report's line on improvements gives what they added to the assessment, which is less than their value if the market value stopped them. If they added nothing, there's no line.
 - The ceiling is on the sum of the rates, and takes no account of exemptions. So a levy that an owner is exempt from still uses up room under it, and a proposal can *lower* that owner's bill.
 - Taxes round down to the cent, and the leftover cents aren't handed out. A county that rounds to the nearest cent may bill a cent more for each levy.

@@ -65,7 +65,7 @@ Here is [the example's](examples/maple-street.answer.json). Every field but `rep
 | `replacement` | Only if a levy is replaced. It has `today`, the bill at today's rates; `if_passes` and `if_fails`, which are that bill's total less today's; and `lost_exemptions`, their names in the order given. |
 
 ## How a bill is worked out
-1. The assessment is the market value, or last year's assessment plus the cap, and then plus any improvements, if that's less. With no cap or no last assessment, it's the market value.
+1. The assessment is the market value, or last year's assessment plus the cap if that's less. Improvements are then added, up to the market value. With no cap or no last assessment, it's the market value.
 2. A levy's taxable value is the assessment less the exemptions that cover it, and at least 0. A percentage is of the whole assessment.
 3. If the rates under the ceiling add up to more than it, each is multiplied by the ceiling over their sum.
 4. Each tax is the taxable value times the billed rate.
