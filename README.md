@@ -109,43 +109,44 @@ fn main() {
 ```
 
 ## What's proved and what's tested
-These are proved of `compare` and `calculate`, for every input.
+These are proved of what `compare` and `calculate` return, for every input. Reading that input from JSON, and printing the answer, are only tested.
 
 **The bill**
-- Before improvements, an assessment is the largest amount that's within both the cap and the market value. They're then added in full, unless that would pass the market value, where it stops. A property that's worth something is never assessed at 0.
-- Apart from improvements, an assessment never grows by more than the cap. With no cap or no last assessment, it's the market value, whatever was built.
-- Improvements never lower an assessment, or raise it by more than their value. On every bill, they raise it by just what `assessed_improvements` returns. That the report prints that amount is only tested.
-- The cap doesn't apply with no last assessment. One of 0 gives the same bills and cost as none, and either both are answered or both are refused.
+- An assessment is never above the market value, and a property that's worth something is never assessed at 0.
+- With no cap or no last assessment, the assessment is the market value, whatever was built. A last assessment of 0 gives the same answer as none.
+- Otherwise, apart from improvements, an assessment never grows by more than the cap. It's the most that both the cap and the market value allow. Improvements are then added, up to the market value.
+- At the same market value, entering improvements never lowers an assessment, or raises it by more than their value. On every bill, the rise is just what `assessed_improvements` returns. If the work raised the market value too, it may have added more than that call says.
 - An exemption reduces only the levies that it covers, and never makes a value negative. One more exemption never raises a tax.
-- The levies under the ceiling never exceed it together, either in rate or in dollars on the assessment. They're reduced only if they would, and then in proportion. Their rates then fall short of the ceiling by at most a millionth of a mill for each levy on the bill. Those outside it keep their full rates.
+- The levies under the ceiling never exceed it together, either in rate or in dollars on the assessment. Those outside it keep their full rates.
+- Rates are reduced only if they would exceed the ceiling, and then in proportion. Together, the reduced rates fall short of it by at most a millionth of a mill for each levy on the bill.
 - Each tax is its taxable value times its billed rate, rounded down. The taxes add up to their district's amount, and the districts' amounts to the bill, exactly.
 
 **The proposal**
 - The cost is the difference between the bills if it passes and if it fails, and the districts' changes add up to it.
-- Passing raises another levy's tax over failing, or costs more than its own tax, only if it leaves less asked under the ceiling. That takes replacing a levy that wasn't expiring.
-- It changes a levy that stays only if that one is under the ceiling, and passing changes what's asked there.
+- A proposal can cost more than the new levy's own tax, or make another levy's tax higher than if it failed, only by lowering the total rate asked for under the ceiling. To do that, it has to replace a levy that wasn't expiring.
+- A levy that isn't replaced charges the same whether the proposal passes or fails, unless it's under the ceiling and the total rate asked for there changes.
 
 **A renewal or a replacement**
 - Each of the three bills has just the levies that it should, and `if_passes` and `if_fails` are the differences from today's.
-- Renewing one levy at its rate, on its side of the ceiling, under any name, never costs more than today's rates do, and leaves every other tax as it is today.
+- If a proposal renews one levy and changes nothing but perhaps its name, the bill if it passes is never more than today's, and every other tax stays as it is today.
 - The new levy's taxable value is lowered once by each exemption that names its district, its name or every replaced levy, and by no other.
-- `lost_exemptions` has each exemption that covers a replaced levy today and wouldn't cover the new one, in the order given, and no other. That the report prints them is only tested.
+- `lost_exemptions` has each exemption that covers a replaced levy today and wouldn't cover the new one, in the order given, and no other.
 
 **What's answered and what's refused**
-- You get a `NameError` exactly when two districts, two exemptions or two of a district's levies share a name, when an exemption's `covers` is empty, when a levy is replaced twice, or when an exemption or the proposal names something that isn't there. The proposed levy counts as one of its district's, but may share a name with one that it replaces. Names are shared if Stet's `unicode.name_key` gives them the same key. The mistake that the error describes is really in the input.
-- Anything else is answered, unless a bill's total passes about $92 quadrillion, or the rates under the ceiling about 9 trillion mills. Neither can happen if all the rates, with the proposal's, come to at most 1,000 mills.
+- You get a `NameError` exactly when two districts, two exemptions or two of a district's levies share a name, when an exemption's `covers` is empty, when a levy is replaced twice, or when an exemption or the proposal names something that isn't there. The mistake that the error describes is really in the input.
+- The proposed levy counts as one of its district's, but may share a name with one that it replaces.
+- Repeats are found only by name, as Stet's `unicode.name_key` compares them. So an exemption, a district or a levy that's entered under two different names counts twice.
+- Every question that gets no `NameError` is answered, unless a bill's total passes about $92 quadrillion, or the rates under the ceiling about 9 trillion mills. Neither can happen if all the rates, with the proposal's, come to at most 1,000 mills.
 - Both calls finish, and neither crashes unless memory runs out.
 
 One thing is proved of the command. It decides to blame rounding only when, with no rates or taxes rounded, the two bills that it's comparing would be equal. That the report then has that line, and has it whenever it should, is only tested.
-
-The other proofs begin with the values that the library is given, and stop at those that it returns. They know an exemption only by its name, so one that's entered under two different names counts twice.
 
 **Checked at run time:** that no number in the input is negative, and that an exemption is at most 100%. The command refuses such input. In your own code, making such a value panics.
 
 **Only tested:**
 - Reading JSON, the fields of `--json`, the report, the wording of the refusals, and each exit code.
-- That such a key ignores case, spaces at the ends and how an accent is encoded.
+- That two names count as a repeat even if they differ in case, in spaces at their ends or in how an accent is encoded.
 - That the order of the input changes no amount.
 - That another project can add the library and run the example above.
 
-The bills and the lost exemptions are also compared with a separate plain model on generated inputs, and a script runs 10,000 districts, and a replacement of 10,000 levies, through the command. The time grows with the number of levies times the number of things that the exemptions cover, and 10,000 of each take a second or two. So limit the size of a question that comes from a stranger.
+The bills and the lost exemptions are also compared with a separate plain model on generated inputs, and a script runs 10,000 districts, and a replacement of 10,000 levies, through the command. The time grows with the number of levies times the number of things that the exemptions cover, and 10,000 of each take a few seconds. So limit the size of a question that comes from a stranger.
