@@ -233,7 +233,7 @@ test "a cap of 0 doesn't hold improvements back" {
   expect comparison.without_proposal.assessed == 240_000 and comparison.cost == 161.60
 }
 
-test "improvements change no answer where no cap applies" {
+test "where no cap applies, improvements add their line and change nothing else" {
   uncapped = each(
     example.replace(`"assessment_cap": 3,`, ""),
     example.replace(`"last_assessment": 200000,`, ""),
@@ -242,8 +242,50 @@ test "improvements change no answer where no cap applies" {
 
   comparison = comparison_for(improved(uncapped))
   expect comparison.without_proposal.assessed == 300_000 and comparison.cost == 191.60
+
   said = answer(improved(uncapped), false)
-  expect said == answer(uncapped, false) and not said.contains("improvements")
+  line = "That's the full market value, which should include $40,000.00 for improvements.\n"
+  expect said.starts_with("Market value $300,000.00\nAssessed at $300,000.00\n{line}\n")
+  expect said.replace(line, "") == answer(uncapped, false)
+}
+
+fn valued_at(market_value: Str) -> Text { example.replace("300000", market_value) }
+
+fn opening(question: Str) -> List<Text> {
+  answer(question, false).cut_text("\n\n").0.lines().map(line => "{line}")
+}
+
+test "a market value from before the work doesn't hide the improvements" {
+  question = improved(valued_at("200000"))
+  expect opening(question) == [
+    "Market value $200,000.00",
+    "Assessed at $200,000.00",
+    "That's the full market value, which should include $40,000.00 for improvements.",
+  ]
+
+  expect comparison_for(question).cost == 141.60
+  expect opening(improved(valued_at("200000"), "0"))
+    == ["Market value $200,000.00", "Assessed at $200,000.00"]
+}
+
+// Each row gives the example a market value that the assessment reaches.
+table FullValue   | value: Str | built: Str | assessed: Str | reported: Str | cost: Amount {
+  garage          | "240000"   | "40000"    | "$240,000.00" | "$40,000.00"  | 161.60
+  deck            | "205000"   | "5000"     | "$205,000.00" | "$5,000.00"   | 144.10
+  just_reached    | "246000"   | "40000"    | "$246,000.00" | "$40,000.00"  | 164.60
+  less_than_built | "30000"    | "40000"    | "$30,000.00"  | "$40,000.00"  | 56.60
+}
+
+test "at the full market value, the whole of the improvements is reported" {
+  row = each(FullValue.all)
+  question = improved(valued_at(row.value), row.built)
+  expect opening(question) == [
+    "Market value {row.assessed}",
+    "Assessed at {row.assessed}",
+    "That's the full market value, which should include {row.reported} for improvements.",
+  ]
+
+  expect comparison_for(question).cost == row.cost
 }
 
 test "improvements of 0 are answered as if they were left out" {
