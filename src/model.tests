@@ -196,6 +196,16 @@ pub fn World.with_each_assessment(self) -> World {
   each(self, World { ..self, value: 100_000_000, last: 20_000_033, cap: @cap else 30_000 })
 }
 
+// Has a test try the drawn market value, the last assessment with and without what's been built,
+// and values within a cent of the assessment.
+pub fn World.with_each_value(self) -> World {
+  last: Int = @last else 0
+  built: Int = @built else 0
+  assessed = @assessed()
+  value = each(Int(@value), last, last + built, assessed - 1, assessed, assessed + 1)
+  World { ..self, value: Cents.of(value) else @value }
+}
+
 pub fn World.replacing_nothing(self) -> World {
   World { ..self, levies: @levies.map(levy => PlainLevy { ..levy, fate: :stays }) }
 }

@@ -44,6 +44,11 @@ pub fn render(
 }
 
 fn assessment(property: Property, area: TaxArea, bill: Bill) -> Text {
+  // Whatever an owner has built, they're shown the whole amount.
+  claim if property.improvements > 0 {
+    result.ends_with("{dollars(property.improvements)} for improvements.\n")
+  }
+
   remark = if bill.assessed < property.market_value {
     ", held down by the assessment cap"
   } else {
@@ -58,6 +63,26 @@ fn improvements_note(property: Property, area: TaxArea) -> Text {
   added = levy_bill.assessed_improvements(property, area)
   if added == 0 { return "" }
   "That includes {dollars(added)} for improvements.\n"
+}
+
+// What an assessment is said to include is just what it would lose without the improvements,
+// however much of their value they added to the market value.
+pub proof fn included_amount_is_the_rise(
+  plain: Property,
+  improved: Property,
+  area: TaxArea,
+  proposal: Proposal,
+) {
+  require plain == Property { ..improved, market_value: plain.market_value, improvements: 0 }
+  require plain.market_value >= improved.market_value - improved.improvements
+  claim if levy_bill.compare(plain, area, proposal) returns before
+      and levy_bill.compare(improved, area, proposal) returns after {
+    note = improvements_note(improved, area)
+    rise = today_in(after).assessed - today_in(before).assessed
+    if note.starts_with("That includes") {
+      note == "That includes {dollars(rise)} for improvements.\n"
+    }
+  }
 }
 
 fn itemize(bill: Bill, area: TaxArea) -> Text {

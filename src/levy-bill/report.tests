@@ -85,6 +85,43 @@ test "the line on improvements matches the model" (drawn: World) {
   }
 }
 
+fn report_on(world: World) -> Text {
+  comparison = levy_bill.compare(world.property(), world.area(), world.proposal())
+  render(world.property(), world.area(), world.proposal(), comparison)
+}
+
+test "whatever improvements are entered are reported whole, once, under the assessment" (
+  drawn: World,
+) {
+  world = drawn.with_each_assessment().with_each_value()
+  built = dollars(Usd.units(world.built else 0))
+  expected: List<Text> = if built == "$0.00" {
+    []
+  } else if world.assessed() == world.value {
+    ["That's the full market value, which should include {built} for improvements."]
+  } else {
+    ["That includes {built} for improvements."]
+  }
+
+  report = report_on(world)
+  expect first_section(report)[2..].map(line => "{line}") == expected
+  expect report.count("improvements") == expected.size
+}
+
+test "what an assessment is said to include is just what it would lose without improvements" (
+  drawn: World,
+) {
+  world = drawn.with_each_assessment().with_each_value()
+  report = report_on(world)
+  said = report.cut_text("That includes ").1 else return
+  included = read_units(said.cut(' ').0, 2)
+
+  // The work may have added nothing to the market value, or all that it's worth.
+  built: Int = world.built else 0
+  plain = World { ..world, built: none, value: each(world.value, max(world.value - built, 0)) }
+  expect included == world.assessed() - plain.assessed()
+}
+
 fn last_section(report: Str) -> List<Str> {
   (report.split_text("\n\n").last() else panic("a report has sections")).lines()
 }
