@@ -1,7 +1,7 @@
 # Notes
 
 ## Open questions about the spec
-1. **May improvements take an assessment above the market value?** They're meant to be "added in full", but rule 1 says that an assessment is never above what the property is worth. Where the two clash, the rule is kept, and the sum stops at the market value. If Maple Street were worth $230,000, its $40,000 garage would take it from $206,000 to $230,000, and not to $246,000. The report would say "That includes $24,000.00 for improvements." So an owner who gives the market value from before the work may be shown too low a bill.
+None.
 
 ## Rules that must always hold
 1. A last assessment of 0 gives me the same answer as none. With any other, apart from my improvements, my assessment never grows by more than the cap. Even with them, it's never above what my property is worth.
@@ -16,10 +16,11 @@
 10. Renewing one levy at its rate, on its side of the ceiling, under any name, never costs me more than today's rates do, and leaves every other tax as today.
 11. I'm told of every exemption that I'd lose, and of no other.
 12. Improvements never lower my assessment, or raise it by more than their value.
+13. If I entered improvements above 0, the report gives their whole amount, once.
+14. When the report says "That includes" an amount for improvements, my assessment is exactly that much more than it would be without them.
 
 ## Other rules
 - Improvements may be more than the market value, and aren't refused for it. `"improvements": null` is refused, as a null market value is.
-- The report's line on improvements gives what they added to the assessment, which is less than their value if the market value stopped them. If they added nothing, there's no line.
 - The ceiling is on the sum of the rates, and takes no account of exemptions. So a levy that an owner is exempt from still uses up room under it, and a proposal can *lower* that owner's bill.
 - Taxes round down to the cent, and the leftover cents aren't handed out. A county that rounds to the nearest cent may bill a cent more for each levy.
 - A district and each of its levies have their own taxable values. The district's is lowered only by exemptions that name the whole district, and not by one that names every one of its levies.

@@ -70,11 +70,15 @@ Here is [the example's](examples/maple-street.answer.json). Every field but `rep
 3. If the rates under the ceiling add up to more than it, each is multiplied by the ceiling over their sum.
 4. Each tax is the taxable value times the billed rate.
 
-When improvements have added to the assessment, the report says how much they added:
+If improvements are above 0, the report has one line on them, with the whole amount that was entered. An assessment that's below the market value includes all of it:
 
     Market value $300,000.00
     Assessed at $246,000.00, held down by the assessment cap
     That includes $40,000.00 for improvements.
+
+The input can't say whether the market value includes the work, and one from before it can give too low a bill. So if the assessment equals the market value, for any reason, the line is:
+
+    That's the full market value, which should include $40,000.00 for improvements.
 
 Every step rounds in the owner's favor, to a cent or a millionth of a mill. So where the ceiling is already full, a proposal can move a bill either way through rounding alone. For each levy, that's up to a cent, and another for each $10 million of taxable value.
 
@@ -139,7 +143,10 @@ These are proved of what `compare` and `calculate` return, for every input. Read
 - Every question that gets no `NameError` is answered, unless a bill's total passes about $92 quadrillion, or the rates under the ceiling about 9 trillion mills. Neither can happen if all the rates, with the proposal's, come to at most 1,000 mills.
 - Both calls finish, and neither crashes unless memory runs out.
 
-One thing is proved of the command. It decides to blame rounding only when, with no rates or taxes rounded, the two bills that it's comparing would be equal. That the report then has that line, and has it whenever it should, is only tested.
+**Three things are proved of the command:**
+- If improvements are above 0, the report's opening lines give their whole amount. That the report has those lines, that it gives the amount only once, and how dollars are written, are only tested.
+- When the line on improvements says "That includes" an amount, the assessment is exactly that much more than without them. That holds whether the work added all of its value to the market value, some of it or none.
+- It decides to blame rounding only when, with no rates or taxes rounded, the two bills that it's comparing would be equal. That the report then has that line, and has it whenever it should, is only tested.
 
 **Checked at run time:** that no number in the input is negative, and that an exemption is at most 100%. The command refuses such input. In your own code, making such a value panics.
 

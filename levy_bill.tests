@@ -10,6 +10,14 @@ test "a single bill counts improvements" {
   expect calculate(Property { ..house(), improvements: 40_000 }, town()).total == 2_436.50
 }
 
+test "assessed_improvements is only what fits under the market value" {
+  property = Property { ..house(), improvements: 40_000 }
+  expect assessed_improvements(property, town()) == 40_000
+  expect assessed_improvements(Property { ..property, market_value: 230_000 }, town()) == 24_000
+  expect assessed_improvements(Property { ..property, market_value: 206_000 }, town()) == 0
+  expect assessed_improvements(Property { ..property, market_value: 150_000 }, town()) == 0
+}
+
 test "a single bill can't count an exemption twice" {
   property = Property { ..house(), exemptions: house().exemptions + house().exemptions }
   expect calculate(property, town()) fails :repeated_exemption("Homestead")

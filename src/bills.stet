@@ -220,7 +220,7 @@ internal spec fn is_line_for(line: Line, district: Str, levy: Levy, basis: Basis
     and line.tax.units == line.taxable.units * line.billed_rate.units / 1_000_000_000
 }
 
-// The assessment rose by no more than the improvements' value, and by just what the owner is told.
+// The assessment rose by no more than the improvements' value, and by just what callers are told.
 internal spec fn is_improved(before: Bill, after: Bill, improved: Property, area: TaxArea) -> Bool {
   rise = after.assessed - before.assessed
   0 <= rise <= improved.improvements and rise == assessed_improvements(improved, area)

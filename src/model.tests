@@ -292,6 +292,12 @@ test "every bill has the model's assessment" (drawn: World) {
   }
 }
 
+test "assessed_improvements matches the model" (drawn: World) {
+  world = drawn.with_each_assessment()
+  expect bills.assessed_improvements(world.property(), world.area()).units
+    == world.assessed() - World { ..world, built: none }.assessed()
+}
+
 test "any one exemption that covers nothing is refused by name" (world: World) {
   area = world.area()
   proposal = world.proposal()

@@ -56,13 +56,19 @@ fn assessment(property: Property, area: TaxArea, bill: Bill) -> Text {
   }
 
   "Market value {dollars(property.market_value)}\nAssessed at {dollars(bill.assessed)}{remark}\n"
-    + improvements_note(property, area)
+    + improvements_note(property, bill)
 }
 
-fn improvements_note(property: Property, area: TaxArea) -> Text {
-  added = levy_bill.assessed_improvements(property, area)
-  if added == 0 { return "" }
-  "That includes {dollars(added)} for improvements.\n"
+// The input can't say whether the market value includes the work, so an assessment that reaches it
+// can't be said to either.
+fn improvements_note(property: Property, bill: Bill) -> Text {
+  if property.improvements == 0 { return "" }
+  amount = dollars(property.improvements)
+  if bill.assessed < property.market_value {
+    "That includes {amount} for improvements.\n"
+  } else {
+    "That's the full market value, which should include {amount} for improvements.\n"
+  }
 }
 
 // What an assessment is said to include is just what it would lose without the improvements,
@@ -77,7 +83,7 @@ pub proof fn included_amount_is_the_rise(
   require plain.market_value >= improved.market_value - improved.improvements
   claim if levy_bill.compare(plain, area, proposal) returns before
       and levy_bill.compare(improved, area, proposal) returns after {
-    note = improvements_note(improved, area)
+    note = improvements_note(improved, today_in(after))
     rise = today_in(after).assessed - today_in(before).assessed
     if note.starts_with("That includes") {
       note == "That includes {dollars(rise)} for improvements.\n"

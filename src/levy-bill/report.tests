@@ -57,34 +57,6 @@ test "improvements are reported under the assessment, for a new levy or a renewa
   ]
 }
 
-test "improvements that reach the market value are reported by what they added" {
-  property = Property { ..house(), market_value: 230_000, improvements: 40_000 }
-  report = report_for(property, town(), limited("Technology", 3))
-  expect first_section(report) == [
-    "Market value $230,000.00",
-    "Assessed at $230,000.00",
-    "That includes $24,000.00 for improvements.",
-  ]
-}
-
-test "improvements that added nothing aren't mentioned" {
-  property = Property { ..house(), market_value: each(150_000, 206_000), improvements: 40_000 }
-  expect not report_for(property, town(), limited("Technology", 3)).contains("improvements")
-}
-
-test "the line on improvements matches the model" (drawn: World) {
-  world = drawn.with_each_assessment()
-  comparison = levy_bill.compare(world.property(), world.area(), world.proposal())
-  report = render(world.property(), world.area(), world.proposal(), comparison)
-  lines = first_section(report)
-  added = Usd.units(world.assessed() - World { ..world, built: none }.assessed())
-  if added == 0 {
-    expect lines.size == 2
-  } else {
-    expect lines is [_, _, line] and line == "That includes {dollars(added)} for improvements."
-  }
-}
-
 fn report_on(world: World) -> Text {
   comparison = levy_bill.compare(world.property(), world.area(), world.proposal())
   render(world.property(), world.area(), world.proposal(), comparison)
