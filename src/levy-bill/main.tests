@@ -288,6 +288,30 @@ test "at the full market value, the whole of the improvements is reported" {
   expect comparison_for(question).cost == row.cost
 }
 
+test "a cent below the market value, the cap and the improvements are both reported" {
+  question = improved(valued_at("246000.01"))
+  expect opening(question) == [
+    "Market value $246,000.01",
+    "Assessed at $246,000.00, held down by the 3% assessment cap",
+    "That includes $40,000.00 for improvements.",
+  ]
+
+  expect comparison_for(question).cost == 164.60
+}
+
+test "a cap that holds the assessment down is given as a percentage" {
+  (cap, line) = each(
+    ("0.03", "Assessed at $200,060.00, held down by the 0.03% assessment cap"),
+    ("2.50", "Assessed at $205,000.00, held down by the 2.5% assessment cap"),
+    ("10", "Assessed at $220,000.00, held down by the 10% assessment cap"),
+    ("0", "Assessed at $200,000.00, held down by the 0% assessment cap"),
+    ("0.0001", "Assessed at $200,000.20, held down by the 0.0001% assessment cap"),
+    ("50", "Assessed at $300,000.00"),
+  )
+
+  expect opening(example.replace(`cap": 3`, "cap\": {cap}"))[1] == line
+}
+
 test "improvements of 0 are answered as if they were left out" {
   question = improved(example, "0")
   expect question.contains(`"improvements": 0`)
