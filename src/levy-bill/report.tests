@@ -94,6 +94,22 @@ test "what an assessment is said to include is just what it would lose without i
   expect included == world.assessed() - plain.assessed()
 }
 
+test "any cap that holds an assessment down reads back as it was entered" (drawn: World) {
+  world = drawn.with_each_assessment().with_each_value()
+  report = report_on(world)
+  line = first_section(report)[1]
+  start = "Assessed at {dollars(Usd.units(world.assessed()))}"
+  if world.assessed() == world.value {
+    expect line == start
+    return
+  }
+
+  percent = line.trim_prefix("{start}, held down by the ").cut('%').0
+  expect line == "{start}, held down by the {percent}% assessment cap"
+  expect world.cap is some(cap) and read_units(percent, 4) == Int(cap)
+  expect not (percent.contains(".") and percent.bytes.last() is some('0' | '.'))
+}
+
 fn last_section(report: Str) -> List<Str> {
   (report.split_text("\n\n").last() else panic("a report has sections")).lines()
 }
