@@ -29,7 +29,7 @@ Start from a copy of [the example](examples/maple-street.json). Dollars have up 
 | `property.last_assessment` | Optional. Leave it out for a new house, or if a sale resets the cap. Exactly 0 means the same as leaving it out, and any amount above 0 is taken at its word. |
 | `property.improvements` | Optional. The value of what's been built since the last assessment, which the cap doesn't hold back. Include it in `market_value` too, since an assessment never passes that. 0 means the same as leaving it out. |
 | `property.exemptions` | Optional. Each has a `name`, `takes_off` (`{"dollars": 26000}` or `{"percent": 50}`) and `covers`, a list of at least one `{"district": …}` or `{"district": …, "levy": …}`. It may name the proposed levy, and one that covers a whole district covers that district's proposal too. |
-| `area.assessment_cap` | Optional. The percentage by which an assessment may grow in a year. 0 is taken at its word, and allows no growth, so leave it out if there's no cap. |
+| `area.assessment_cap` | Optional. The percentage by which an assessment may grow in a year, so 3% is 3 and not 0.03. 0 is taken at its word, and allows no growth, so leave it out if there's no cap. Where the cap holds the assessment down, the report gives its percentage. |
 | `area.rate_ceiling` | Optional. The most that the levies under the ceiling may charge together. 0 is taken at its word, and lets them charge nothing, so leave it out if there's no ceiling. |
 | `area.districts` | Each has a `name` and `levies`. A levy has a `name`, a `rate` and `is_under_ceiling`. |
 | `proposal` | A new `levy`, and the `district` that asks for it. |
@@ -73,7 +73,7 @@ Here is [the example's](examples/maple-street.answer.json). Every field but `rep
 If improvements are above 0, the report has one line on them, with the whole amount that was entered. An assessment that's below the market value includes all of it:
 
     Market value $300,000.00
-    Assessed at $246,000.00, held down by the assessment cap
+    Assessed at $246,000.00, held down by the 3% assessment cap
     That includes $40,000.00 for improvements.
 
 The input can't say whether the market value includes the work, and one from before it can give too low a bill. So if the assessment equals the market value, for any reason, the line is:

@@ -1,5 +1,5 @@
 Market value $300,000.00
-Assessed at $206,000.00, held down by the assessment cap
+Assessed at $206,000.00, held down by the 3% assessment cap
 
 Without the proposal
 District and levy      Taxable  Mills        Tax

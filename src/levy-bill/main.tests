@@ -40,7 +40,7 @@ test "a last assessment of 0 is answered as if it were left out" {
 
 test "a last assessment of a cent is taken at its word" {
   said = answer(example.replace("200000", "0.01"), false)
-  expect said.lines()[1] == "Assessed at $0.01, held down by the assessment cap"
+  expect said.lines()[1] == "Assessed at $0.01, held down by the 3% assessment cap"
   expect said.ends_with("Total    $0.00\n\nThe proposal wouldn't change this year's bill.\n")
 }
 

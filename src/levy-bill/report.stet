@@ -49,8 +49,8 @@ fn assessment(property: Property, area: TaxArea, bill: Bill) -> Text {
     result.ends_with("{dollars(property.improvements)} for improvements.\n")
   }
 
-  remark = if bill.assessed < property.market_value {
-    ", held down by the assessment cap"
+  remark = if bill.assessed < property.market_value and area.assessment_cap is some(cap) {
+    ", held down by the {cap.text().without_trailing_zeros()}% assessment cap"
   } else {
     ""
   }

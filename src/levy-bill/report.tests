@@ -52,7 +52,7 @@ test "improvements are reported under the assessment, for a new levy or a renewa
 
   expect first_section(report) == [
     "Market value $300,000.00",
-    "Assessed at $246,000.00, held down by the assessment cap",
+    "Assessed at $246,000.00, held down by the 3% assessment cap",
     "That includes $40,000.00 for improvements.",
   ]
 }
