@@ -45,6 +45,8 @@ If the proposal passes, all of these end, and the new levy comes last in its dis
 
 An exemption covers the new levy exactly when it names the whole district, the new levy's name, or every levy that's replaced. It's still taken only once. One that names a replaced levy, and doesn't cover the new one, is *lost*. An exemption may name a levy that's on only some of the bills.
 
+If the old and the new levy share a name, the input can't say which one is meant, so an exemption that names it covers both. One that should begin with the renewal would then lower the bill at today's rates too, and hide the saving. **To exempt only the new levy, give it a name of its own,** such as "Operating 2027", and use that name in the exemption.
+
 There are then three bills on the same assessment: at today's rates, if it fails and if it passes. [The report](examples/replacement.txt) for [this example](examples/replacement.json) ends:
 
     If it passes, you'd pay $24.50 less than at today's rates.

@@ -329,6 +329,27 @@ test "a mistake in the improvements is explained, and no bill is printed" with s
   })
 }
 
+test "an exemption covers only the new levy if that has a name of its own, and otherwise both" {
+  (name, today, if_passes, if_fails) = each(
+    ("Operating 2027", "2006.50", "-250.00", "-900.00"),
+    ("Operating", "1756.50", "0.00", "-650.00"),
+  )
+
+  exemption = `
+    {
+      "name": "Renewal",
+      "takes_off": { "dollars": 50000 },
+      "covers": [{ "district": "Schools", "levy": "NAME" }]
+    },
+    `
+  question = replacing(name, "5", operating_expires)
+    .replace(`"exemptions": [`, `"exemptions": [` + exemption.replace("NAME", name))
+  renewal = comparison_for(question).replacement else panic("a renewal has a bill at today's rates")
+  expect renewal.today.total.text() == today
+  expect renewal.if_passes.text() == if_passes and renewal.if_fails.text() == if_fails
+  expect opening(question)[1] == "Assessed at $206,000.00, held down by the 3% assessment cap"
+}
+
 // Each of these would give a plausible but wrong bill if it were accepted.
 test "input that could be misread is refused" {
   (right, wrong, message) = each(
