@@ -312,6 +312,17 @@ test "a cap that holds the assessment down is given as a percentage" {
   expect opening(example.replace(`cap": 3`, "cap\": {cap}"))[1] == line
 }
 
+test "where 35% of value is assessed, the market value and the improvements are scaled" {
+  question = improved(valued_at("119000").replace("200000", "70000"), "14000")
+  expect opening(question) == [
+    "Market value $119,000.00",
+    "Assessed at $86,100.00, held down by the 3% assessment cap",
+    "That includes $14,000.00 for improvements.",
+  ]
+
+  expect comparison_for(question).cost == 84.65
+}
+
 test "improvements of 0 are answered as if they were left out" {
   question = improved(example, "0")
   expect question.contains(`"improvements": 0`)
