@@ -35,7 +35,7 @@ Start from a copy of [the example](examples/maple-street.json). Dollars have up 
 | `proposal` | A new `levy`, and the `district` that asks for it. |
 | `proposal.replaces` | Optional. Levies of that district that the new one renews, raises or replaces. Each needs both `levy`, its name exactly as it's listed, and `expires`. |
 
-**Where only a fraction of value is assessed,** scale both `market_value` and `improvements` by that fraction. Give `last_assessment` as the county assessed it, since it's already scaled. At 35%, a $340,000 house that includes a new $40,000 garage, and was last assessed at $70,000, has a `market_value` of 119000, `improvements` of 14000 and a `last_assessment` of 70000.
+**Where only a fraction of value is assessed,** scale both `market_value` and `improvements` by that fraction. Give `last_assessment` as the county assessed it, since it's already scaled. At 35%, a $340,000 house that includes a new $40,000 garage, and was last assessed at $70,000, has a `market_value` of 119000, `improvements` of 14000 and a `last_assessment` of 70000. An exemption's `dollars` come off the assessment, so if yours is stated in market value, scale it too.
 
 Unknown fields, repeated names, a levy that's replaced twice, names that match nothing and exemptions that cover nothing are refused.
 
