@@ -1,4 +1,5 @@
 # Reviews
+The owner has settled the points in the two reviews of 2027-01-08. The first one's points 1 and 2, and the second one's point 5, changed the report's opening lines. The second one's points 1 and 2 changed README.md. No other point changes what the program does.
 
 ## 2027-01-08, at 04bc9f6
 **No bug was found.**
