@@ -148,9 +148,11 @@ These are proved of what `compare` and `calculate` return, for every input. Read
 - Both calls finish, and neither crashes unless memory runs out.
 
 **Three things are proved of the command:**
-- If improvements are above 0, the report's opening lines give their whole amount. That the report has those lines, that it gives the amount only once, and how dollars are written, are only tested.
+- If improvements are above 0, the report's opening lines give their whole amount. That it's given only once is only tested.
 - When the line on improvements says "That includes" an amount, the assessment is exactly that much more than without them. That holds whether the work added all of its value to the market value, some of it or none.
 - It decides to blame rounding only when, with no rates or taxes rounded, the two bills that it's comparing would be equal. That the report then has that line, and has it whenever it should, is only tested.
+
+The first two rely on things that are only tested: how an amount is written in dollars, and that the report opens with the lines for the bill at today's rates.
 
 **Checked at run time:** that no number in the input is negative, and that an exemption is at most 100%. The command refuses such input. In your own code, making such a value panics.
 
