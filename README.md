@@ -28,7 +28,7 @@ Start from a copy of [the example](examples/maple-street.json). Dollars have up 
 | `property.market_value` | The value before any cap. Where only a fraction of value is assessed, give that fraction's worth, as below. |
 | `property.last_assessment` | Optional. Leave it out for a new house, or if a sale resets the cap. Exactly 0 means the same as leaving it out, and any amount above 0 is taken at its word. |
 | `property.improvements` | Optional. The value of what's been built since the last assessment, which the cap doesn't hold back. Include it in `market_value` too, since an assessment never passes that. Where only a fraction of value is assessed, scale it as you do `market_value`. 0 means the same as leaving it out. |
-| `property.exemptions` | Optional. Each has a `name`, `takes_off` (`{"dollars": 26000}` or `{"percent": 50}`) and `covers`, a list of at least one `{"district": …}` or `{"district": …, "levy": …}`. It may name the proposed levy, and one that covers a whole district covers that district's proposal too. |
+| `property.exemptions` | Optional. Each has a `name`, `takes_off` (`{"dollars": 26000}` or `{"percent": 50}`) and `covers`, a list of at least one `{"district": …}` or `{"district": …, "levy": …}`. `"levy": null` means the whole district. It may name the proposed levy, and one that covers a whole district covers that district's proposal too. |
 | `area.assessment_cap` | Optional. The percentage by which an assessment may grow in a year, so 3% is 3 and not 0.03. 0 is taken at its word, and allows no growth, so leave it out if there's no cap. Where the cap holds the assessment down, the report gives its percentage. |
 | `area.rate_ceiling` | Optional. The most that the levies under the ceiling may charge together. 0 is taken at its word, and lets them charge nothing, so leave it out if there's no ceiling. |
 | `area.districts` | Each has a `name` and `levies`. A levy has a `name`, a `rate` and `is_under_ceiling`. |
@@ -115,6 +115,8 @@ fn main() {
   Console.print("{comparison.cost}")  // 309.00
 }
 ```
+
+If your program reads the library's types from JSON, use `json.decode_strict`. `json.decode` silently ignores a misspelled field, so `rate_celing` would mean that there's no ceiling.
 
 ## What's proved and what's tested
 These are proved of what `compare` and `calculate` return, for every input. Reading that input from JSON, and printing the answer, are only tested.
