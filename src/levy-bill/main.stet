@@ -5,10 +5,8 @@ must only panic explicitly
 
 import cli
 import io
-import json { Json }
-import levy_bill { Property, Proposal, TaxArea }
 import system
-import ./report
+import ./answers { answer }
 
 // Shows what a proposed levy would add to a property's tax bill.
 data Options {
@@ -17,16 +15,6 @@ data Options {
 }
 
 Options is cli.Cli { file as "FILE", as_json as "--json" }
-
-data Question is Json { property: Property, area: TaxArea, proposal: Proposal }
-
-// Unknown fields are refused, since a misspelled "rate_ceiling" would otherwise mean no ceiling.
-fn answer(input: [u8], as_json: Bool) -> Text {
-  question = json.decode_strict<Question>(input)
-  comparison = levy_bill.compare(question.property, question.area, question.proposal)
-  if as_json { return json.pretty(json.encode(comparison)) + "\n" }
-  report.render(question.property, question.area, question.proposal, comparison)
-}
 
 fn read_input(file: cli.File?) -> List<u8> {
   reader = io.reader_or_stdin(file?.path())

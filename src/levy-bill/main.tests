@@ -1,16 +1,19 @@
-// These tests run the real main on a simulated machine.
-import levy_bill { Amount, Bill, Comparison }
-import tasks
+// These tests run the real main on a simulated machine. Those that need no files, streams or exit
+// codes are in answers.tests.
+import json
+import levy_bill { Comparison, Proposal }
 import server/scenarios { CommandResult, run_command, start_command }
+import ./question_helpers {
+  example, example_answer, example_report, improved, operating_expires, replacement,
+  replacement_report, replacing,
+}
 import ../samples { house, limited, town }
-
-const example: Str = embed "../../examples/maple-street.json"
-const example_report: Str = embed "../../examples/maple-street.txt"
-const example_answer: Str = embed "../../examples/maple-street.answer.json"
 
 fn with_tool(scene: fn()) {
   scenarios.run(main, autostart: false, files: [("house.json", example)], scene)
 }
+
+// Answers.
 
 test "the example's report" with scenarios {
   with_tool(() => {
@@ -25,65 +28,6 @@ test "the example's JSON" with scenarios {
   })
 }
 
-test "a last assessment of 0 is answered as if it were left out" {
-  zero = example.replace("200000", "0")
-  left_out = example.replace(`"last_assessment": 200000,`, "")
-  said = answer(zero, false)
-  expect said.lines()[1] == "Assessed at $300,000.00"
-  expect said == answer(left_out, false)
-  expect answer(zero, true) == answer(left_out, true)
-
-  comparison = json.decode_strict<Comparison>(answer(zero, true))
-  expect comparison.without_proposal.total == 3_017 and comparison.with_proposal.total == 3_208.60
-  expect comparison.proposed_tax == 720 and comparison.cost == 191.60
-}
-
-test "a last assessment of a cent is taken at its word" {
-  said = answer(example.replace("200000", "0.01"), false)
-  expect said.lines()[1] == "Assessed at $0.01, held down by the 3% assessment cap"
-  expect said.ends_with("Total    $0.00\n\nThe proposal wouldn't change this year's bill.\n")
-}
-
-test "JSON keeps a negative cost and an awkward name" {
-  question = `
-    {
-      "property": {
-        "market_value": 100000,
-        "exemptions": [{
-          "name": "Senior",
-          "takes_off": { "percent": 99.5 },
-          "covers": [{ "district": "Peña \"A\", {1}\\", "levy": "New" }]
-        }]
-      },
-      "area": {
-        "rate_ceiling": 2,
-        "districts": [{
-          "name": "Peña \"A\", {1}\\",
-          "levies": [{ "name": "Old", "rate": 2, "is_under_ceiling": true }]
-        }]
-      },
-      "proposal": {
-        "district": "Peña \"A\", {1}\\",
-        "levy": { "name": "New", "rate": 2, "is_under_ceiling": true }
-      }
-    }
-    `
-
-  // Both rates are halved, so the old levy falls by $100, and the new one takes 1 mill of $500.
-  ending = `
-      "changes": [
-        {
-          "district": "Peña \"A\", {1}\\",
-          "amount": -99.50
-        }
-      ],
-      "proposed_tax": 0.50,
-      "cost": -99.50
-    }
-    `
-  expect answer(question, true).ends_with(ending + "\n")
-}
-
 test "the JSON output is the library's comparison" with scenarios {
   proposal = Proposal { district: "Schools", levy: limited("Technology", 3) }
   with_tool(() => {
@@ -93,6 +37,14 @@ test "the JSON output is the library's comparison" with scenarios {
     expect run_command("--json", input: example) == CommandResult { stdout: from_file.stdout }
   })
 }
+
+test "a replacement's report" with scenarios {
+  with_tool(() => {
+    expect run_command("", input: replacement) == CommandResult { stdout: replacement_report }
+  })
+}
+
+// Mistakes in the input.
 
 // Each row makes one mistake in the example.
 table Mistake      | right: Str                    | wrong: Str               | message: Str {
@@ -113,6 +65,16 @@ test "a mistake in the input is explained, and no bill is printed" with scenario
   })
 }
 
+test "a mistake in the improvements is explained, and no bill is printed" with scenarios {
+  (amount, message) =
+    each(("-1", "must be at least 0"), ("0.001", "must have at most 2 digits after the point"))
+  stderr = "levy-bill: \"property.improvements\": {message}\n"
+  with_tool(() => {
+    expect run_command("", input: improved(example, amount))
+      == CommandResult { exit_code: 1, stderr }
+  })
+}
+
 test "an exemption that covers nothing is refused, whatever it takes off" with scenarios {
   covers = `[{ "district": "County" }, { "district": "Schools", "levy": "Operating" }]`
   input = example.replace(covers, "[]").replace("26000", each("26000", "0"))
@@ -121,40 +83,6 @@ test "an exemption that covers nothing is refused, whatever it takes off" with s
   with_tool(() => {
     expect run_command(arguments, input: input) == CommandResult { exit_code: 1, stderr }
   })
-}
-
-// Returns the example with another proposal, which is under the ceiling.
-fn replacing(name: Str, rate: Str, replaces: Str) -> Text {
-  example.replace(
-    `"levy": { "name": "Technology", "rate": 3,`,
-    "\"replaces\": [{replaces}], \"levy\": \{ \"name\": \"{name}\", \"rate\": {rate},",
-  )
-}
-
-const operating_expires = `{ "levy": "Operating", "expires": true }`
-
-const replacement: Str = embed "../../examples/replacement.json"
-const replacement_report: Str = embed "../../examples/replacement.txt"
-
-test "a replacement's report" with scenarios {
-  with_tool(() => {
-    expect run_command("", input: replacement) == CommandResult { stdout: replacement_report }
-  })
-}
-
-test "a replacement's JSON" {
-  document = json.parse(answer(replacement, true))
-  added = document.at("replacement")
-  expect added.at("today").decode<Bill>() == levy_bill.calculate(house(), town())
-  expect added.at("if_passes").json() == "-24.50" and added.at("if_fails").json() == "-900.00"
-  expect added.at("lost_exemptions").decode<List<Text>>() == ["Homestead"]
-}
-
-test "replacing nothing is answered as if `replaces` were left out" {
-  question = replacing("Technology", "3", "")
-  expect question.contains(`"replaces": []`)
-  expect answer(question, false) == example_report
-  expect answer(question, true) == example_answer
 }
 
 test "a mistake in a replacement is explained, and no bill is printed" with scenarios {
@@ -182,201 +110,7 @@ test "a mistake in a replacement is explained, and no bill is printed" with scen
   })
 }
 
-fn improved(question: Str, improvements: Str = "40000") -> Text {
-  question.replace(`"exemptions":`, "\"improvements\": {improvements}, \"exemptions\":")
-}
-
-fn comparison_for(question: Str) -> Comparison {
-  json.decode_strict<Comparison>(answer(question, true))
-}
-
-fn taxable_by_levy(bill: Bill) -> List<Amount> {
-  bill.districts.flat_map(district => district.lines).map(line => line.taxable)
-}
-
-test "a new garage is taxed on both bills" {
-  comparison = comparison_for(improved(example))
-  expect taxable_by_levy(comparison.without_proposal) == [220_000, 246_000, 220_000, 246_000]
-  expect taxable_by_levy(comparison.with_proposal) == [220_000, 246_000, 220_000, 246_000, 246_000]
-  expect comparison.without_proposal.total == 2_436.50
-  expect comparison.with_proposal.total == 2_601.10
-  expect comparison.changes.map(change => change.amount) == [-132, -73.80, 370.40]
-  expect comparison.cost == 164.60
-}
-
-test "a percentage comes off the improvements too" {
-  comparison = comparison_for(improved(example.replace(`"dollars": 26000`, `"percent": 50`)))
-  expect taxable_by_levy(comparison.without_proposal) == [123_000, 246_000, 123_000, 246_000]
-  expect comparison.without_proposal.total == 1_660.50
-  expect comparison.with_proposal.total == 1_980.30
-}
-
-test "all three of a renewal's bills count improvements" {
-  question = improved(replacing("Operating", "6", operating_expires))
-  comparison = comparison_for(question)
-  renewal = comparison.replacement else panic("a renewal has a bill at today's rates")
-  bills = [renewal.today, comparison.without_proposal, comparison.with_proposal]
-  expect bills.all(bill => bill.assessed == 246_000)
-  expect bills.map(bill => bill.total) == [2_436.50, 1_336.50, 2_544.63]
-  expect renewal.if_passes == 108.13
-}
-
-test "improvements are added to the cent" {
-  question = improved(example.replace("200000", "100000.33"), "12345.67")
-  comparison = comparison_for(question)
-  expect comparison.without_proposal.assessed == 115_346 and comparison.cost == 99.28
-  expect answer(question, false).lines()[2] == "That includes $12,345.67 for improvements."
-}
-
-test "a cap of 0 doesn't hold improvements back" {
-  comparison = comparison_for(improved(example.replace(`cap": 3`, `cap": 0`)))
-  expect comparison.without_proposal.assessed == 240_000 and comparison.cost == 161.60
-}
-
-test "where no cap applies, improvements add their line and change nothing else" {
-  uncapped = each(
-    example.replace(`"assessment_cap": 3,`, ""),
-    example.replace(`"last_assessment": 200000,`, ""),
-    example.replace("200000", "0"),
-  )
-
-  comparison = comparison_for(improved(uncapped))
-  expect comparison.without_proposal.assessed == 300_000 and comparison.cost == 191.60
-
-  said = answer(improved(uncapped), false)
-  line = "That's the full market value, which should include $40,000.00 for improvements.\n"
-  expect said.starts_with("Market value $300,000.00\nAssessed at $300,000.00\n{line}\n")
-  expect said.replace(line, "") == answer(uncapped, false)
-}
-
-fn valued_at(market_value: Str) -> Text { example.replace("300000", market_value) }
-
-fn opening(question: Str) -> List<Text> {
-  answer(question, false).cut_text("\n\n").0.lines().map(line => "{line}")
-}
-
-test "a market value from before the work doesn't hide the improvements" {
-  question = improved(valued_at("200000"))
-  expect opening(question) == [
-    "Market value $200,000.00",
-    "Assessed at $200,000.00",
-    "That's the full market value, which should include $40,000.00 for improvements.",
-  ]
-
-  expect comparison_for(question).cost == 141.60
-  expect opening(improved(valued_at("200000"), "0"))
-    == ["Market value $200,000.00", "Assessed at $200,000.00"]
-}
-
-// Each row gives the example a market value that the assessment reaches.
-table FullValue   | value: Str | built: Str | assessed: Str | reported: Str | cost: Amount {
-  garage          | "240000"   | "40000"    | "$240,000.00" | "$40,000.00"  | 161.60
-  deck            | "205000"   | "5000"     | "$205,000.00" | "$5,000.00"   | 144.10
-  just_reached    | "246000"   | "40000"    | "$246,000.00" | "$40,000.00"  | 164.60
-  less_than_built | "30000"    | "40000"    | "$30,000.00"  | "$40,000.00"  | 56.60
-}
-
-test "at the full market value, the whole of the improvements is reported" {
-  row = each(FullValue.all)
-  question = improved(valued_at(row.value), row.built)
-  expect opening(question) == [
-    "Market value {row.assessed}",
-    "Assessed at {row.assessed}",
-    "That's the full market value, which should include {row.reported} for improvements.",
-  ]
-
-  expect comparison_for(question).cost == row.cost
-}
-
-test "a cent below the market value, the cap and the improvements are both reported" {
-  question = improved(valued_at("246000.01"))
-  expect opening(question) == [
-    "Market value $246,000.01",
-    "Assessed at $246,000.00, held down by the 3% assessment cap",
-    "That includes $40,000.00 for improvements.",
-  ]
-
-  expect comparison_for(question).cost == 164.60
-}
-
-test "a cap that holds the assessment down is given as a percentage" {
-  (cap, line) = each(
-    ("0.03", "Assessed at $200,060.00, held down by the 0.03% assessment cap"),
-    ("2.50", "Assessed at $205,000.00, held down by the 2.5% assessment cap"),
-    ("10", "Assessed at $220,000.00, held down by the 10% assessment cap"),
-    ("0", "Assessed at $200,000.00, held down by the 0% assessment cap"),
-    ("0.0001", "Assessed at $200,000.20, held down by the 0.0001% assessment cap"),
-    ("50", "Assessed at $300,000.00"),
-  )
-
-  expect opening(example.replace(`cap": 3`, "cap\": {cap}"))[1] == line
-}
-
-test "where 35% of value is assessed, the market value and the improvements are scaled" {
-  question = improved(valued_at("119000").replace("200000", "70000"), "14000")
-  expect opening(question) == [
-    "Market value $119,000.00",
-    "Assessed at $86,100.00, held down by the 3% assessment cap",
-    "That includes $14,000.00 for improvements.",
-  ]
-
-  expect comparison_for(question).cost == 84.65
-}
-
-test "improvements of 0 are answered as if they were left out" {
-  question = improved(example, "0")
-  expect question.contains(`"improvements": 0`)
-  expect answer(question, false) == example_report
-  expect answer(question, true) == example_answer
-}
-
-test "a mistake in the improvements is explained, and no bill is printed" with scenarios {
-  (amount, message) =
-    each(("-1", "must be at least 0"), ("0.001", "must have at most 2 digits after the point"))
-  stderr = "levy-bill: \"property.improvements\": {message}\n"
-  with_tool(() => {
-    expect run_command("", input: improved(example, amount))
-      == CommandResult { exit_code: 1, stderr }
-  })
-}
-
-test "an exemption covers only the new levy if that has a name of its own, and otherwise both" {
-  (name, today, if_passes, if_fails) = each(
-    ("Operating 2027", "2006.50", "-250.00", "-900.00"),
-    ("Operating", "1756.50", "0.00", "-650.00"),
-  )
-
-  exemption = `
-    {
-      "name": "Renewal",
-      "takes_off": { "dollars": 50000 },
-      "covers": [{ "district": "Schools", "levy": "NAME" }]
-    },
-    `
-  question = replacing(name, "5", operating_expires)
-    .replace(`"exemptions": [`, `"exemptions": [` + exemption.replace("NAME", name))
-  renewal = comparison_for(question).replacement else panic("a renewal has a bill at today's rates")
-  expect renewal.today.total.text() == today
-  expect renewal.if_passes.text() == if_passes and renewal.if_fails.text() == if_fails
-  expect opening(question)[1] == "Assessed at $206,000.00, held down by the 3% assessment cap"
-}
-
-// Each of these would give a plausible but wrong bill if it were accepted.
-test "input that could be misread is refused" {
-  (right, wrong, message) = each(
-    (`"exemptions": [`, `"exemptions": [], "exemptions": [`, `exemptions": appears twice`),
-    (`"levy": "Operating"`, `"levi": "Operating"`, "levi isn't allowed here. Did you mean levy?"),
-    ("26000", `26000, "percent": 5`, `takes_off.dollars": isn't valid`),
-    ("26000", "-26000", `takes_off.dollars": must be at least 0`),
-    (`"rate": 5`, `"rate": -5`, `rate": must be at least 0`),
-    (`"rate": 5`, `"rate": 5.0000001`, `rate": must have at most 6 digits after the point`),
-    (`cap": 3`, `cap": -3`, `assessment_cap": must be at least 0`),
-    (`cap": 3`, `cap": 3.00001`, `assessment_cap": must have at most 4 digits after the point`),
-  )
-
-  said = answer(example.replace(right, wrong), false) catch e { "{e}" }
-  expect said.ends_with(message)
-}
+// Files, options and lost output.
 
 test "a missing file" with scenarios {
   with_tool(() => {
@@ -400,15 +134,4 @@ test "output that nobody reads is reported as lost" with scenarios {
     expect tool.wait_for_exit(10s) == 3
     expect tool.stderr().starts_with("levy-bill: the output is incomplete: ")
   })
-}
-
-// Changes one byte of a valid input, or truncates the input there.
-test "damaged input doesn't crash or hang the program" (position: u16, new_byte: u8?) {
-  var input = copy example.bytes
-  index = Int(position) % input.size
-  if new_byte is some(byte) { input[index] = byte } else { input.truncate(index) }
-  _ = tasks.isolated(
-    limits: tasks.Limits { cpu: :total(1s), memory: 1 << 28 },
-    () => (answer(input, false) catch _ { "" }).size,
-  )
 }
