@@ -1,9 +1,9 @@
 import json
-import levy_bill { Amount, Bill, Comparison }
+import levy_bill { Amount, Bill }
 import tasks
 import ./question_helpers {
-  comparison_for, example, example_answer, example_report, improved, operating_expires, replacement,
-  replacing, valued_at,
+  Input, maple_street, maple_street_answer, maple_street_question, maple_street_report,
+  operating_expires, replacement_question,
 }
 import ../samples { house, town }
 
@@ -11,27 +11,31 @@ fn taxable_by_levy(bill: Bill) -> List<Amount> {
   bill.districts.flat_map(district => district.lines).map(line => line.taxable)
 }
 
-fn opening(question: Str) -> List<Text> {
-  answer(question, false).cut_text("\n\n").0.lines().map(line => "{line}")
+fn opening(question: Input) -> List<Text> {
+  question.report().cut_text("\n\n").0.lines().map(line => "{line}")
+}
+
+fn report_or_refusal(question: Str) -> Text {
+  answer(question, false) catch e { "{e}" }
 }
 
 // The last assessment.
 
 test "a last assessment of 0 is answered as if it were left out" {
-  zero = example.replace("200000", "0")
-  left_out = example.replace(`"last_assessment": 200000,`, "")
-  said = answer(zero, false)
+  zero = maple_street().set("property.last_assessment", "0")
+  left_out = maple_street().without("property.last_assessment")
+  said = zero.report()
   expect said.lines()[1] == "Assessed at $300,000.00"
-  expect said == answer(left_out, false)
-  expect answer(zero, true) == answer(left_out, true)
+  expect said == left_out.report()
+  expect zero.json_answer() == left_out.json_answer()
 
-  comparison = json.decode_strict<Comparison>(answer(zero, true))
+  comparison = zero.comparison()
   expect comparison.without_proposal.total == 3_017 and comparison.with_proposal.total == 3_208.60
   expect comparison.proposed_tax == 720 and comparison.cost == 191.60
 }
 
 test "a last assessment of a cent is taken at its word" {
-  said = answer(example.replace("200000", "0.01"), false)
+  said = maple_street().set("property.last_assessment", "0.01").report()
   expect said.lines()[1] == "Assessed at $0.01, held down by the 3% assessment cap"
   expect said.ends_with("Total    $0.00\n\nThe proposal wouldn't change this year's bill.\n")
 }
@@ -39,7 +43,7 @@ test "a last assessment of a cent is taken at its word" {
 // Improvements.
 
 test "a new garage is taxed on both bills" {
-  comparison = comparison_for(improved(example))
+  comparison = maple_street().with_improvements("40000").comparison()
   expect taxable_by_levy(comparison.without_proposal) == [220_000, 246_000, 220_000, 246_000]
   expect taxable_by_levy(comparison.with_proposal) == [220_000, 246_000, 220_000, 246_000, 246_000]
   expect comparison.without_proposal.total == 2_436.50
@@ -49,16 +53,20 @@ test "a new garage is taxed on both bills" {
 }
 
 test "a percentage comes off the improvements too" {
-  comparison = comparison_for(improved(example.replace(`"dollars": 26000`, `"percent": 50`)))
+  question = maple_street().set("property.exemptions.0.takes_off", `{ "percent": 50 }`)
+  comparison = question.with_improvements("40000").comparison()
   expect taxable_by_levy(comparison.without_proposal) == [123_000, 246_000, 123_000, 246_000]
   expect comparison.without_proposal.total == 1_660.50
   expect comparison.with_proposal.total == 1_980.30
 }
 
 test "all three of a renewal's bills count improvements" {
-  question = improved(replacing("Operating", "6", operating_expires))
-  comparison = comparison_for(question)
-  renewal = comparison.replacement else panic("a renewal has a bill at today's rates")
+  question = maple_street()
+    .with_improvements("40000")
+    .proposing("Operating", "6")
+    .replacing([operating_expires])
+  comparison = question.comparison()
+  renewal = question.replacement()
   bills = [renewal.today, comparison.without_proposal, comparison.with_proposal]
   expect bills.all(bill => bill.assessed == 246_000)
   expect bills.map(bill => bill.total) == [2_436.50, 1_336.50, 2_544.63]
@@ -66,52 +74,55 @@ test "all three of a renewal's bills count improvements" {
 }
 
 test "improvements are added to the cent" {
-  question = improved(example.replace("200000", "100000.33"), "12345.67")
-  comparison = comparison_for(question)
+  question =
+    maple_street().set("property.last_assessment", "100000.33").with_improvements("12345.67")
+  comparison = question.comparison()
   expect comparison.without_proposal.assessed == 115_346 and comparison.cost == 99.28
-  expect answer(question, false).lines()[2] == "That includes $12,345.67 for improvements."
+  expect question.report().lines()[2] == "That includes $12,345.67 for improvements."
 }
 
 test "a cap of 0 doesn't hold improvements back" {
-  comparison = comparison_for(improved(example.replace(`cap": 3`, `cap": 0`)))
+  comparison =
+    maple_street().set("area.assessment_cap", "0").with_improvements("40000").comparison()
   expect comparison.without_proposal.assessed == 240_000 and comparison.cost == 161.60
 }
 
 test "where no cap applies, improvements add their line and change nothing else" {
   uncapped = each(
-    example.replace(`"assessment_cap": 3,`, ""),
-    example.replace(`"last_assessment": 200000,`, ""),
-    example.replace("200000", "0"),
+    maple_street().without("area.assessment_cap"),
+    maple_street().without("property.last_assessment"),
+    maple_street().set("property.last_assessment", "0"),
   )
 
-  comparison = comparison_for(improved(uncapped))
+  improved = uncapped.with_improvements("40000")
+  comparison = improved.comparison()
   expect comparison.without_proposal.assessed == 300_000 and comparison.cost == 191.60
 
-  said = answer(improved(uncapped), false)
+  said = improved.report()
   line = "That's the full market value, which should include $40,000.00 for improvements.\n"
   expect said.starts_with("Market value $300,000.00\nAssessed at $300,000.00\n{line}\n")
-  expect said.replace(line, "") == answer(uncapped, false)
+  expect said.replace(line, "") == uncapped.report()
 }
 
 test "improvements of 0 are answered as if they were left out" {
-  question = improved(example, "0")
-  expect question.contains(`"improvements": 0`)
-  expect answer(question, false) == example_report
-  expect answer(question, true) == example_answer
+  question = maple_street().with_improvements("0")
+  expect question.text().contains(`"improvements":0`)
+  expect question.report() == maple_street_report
+  expect question.json_answer() == maple_street_answer
 }
 
 // The report's opening lines.
 
 test "a market value from before the work doesn't hide the improvements" {
-  question = improved(valued_at("200000"))
+  question = maple_street().set("property.market_value", "200000").with_improvements("40000")
   expect opening(question) == [
     "Market value $200,000.00",
     "Assessed at $200,000.00",
     "That's the full market value, which should include $40,000.00 for improvements.",
   ]
 
-  expect comparison_for(question).cost == 141.60
-  expect opening(improved(valued_at("200000"), "0"))
+  expect question.comparison().cost == 141.60
+  expect opening(question.with_improvements("0"))
     == ["Market value $200,000.00", "Assessed at $200,000.00"]
 }
 
@@ -125,25 +136,25 @@ table FullValue   | value: Str | built: Str | assessed: Str | reported: Str | co
 
 test "at the full market value, the whole of the improvements is reported" {
   row = each(FullValue.all)
-  question = improved(valued_at(row.value), row.built)
+  question = maple_street().set("property.market_value", row.value).with_improvements(row.built)
   expect opening(question) == [
     "Market value {row.assessed}",
     "Assessed at {row.assessed}",
     "That's the full market value, which should include {row.reported} for improvements.",
   ]
 
-  expect comparison_for(question).cost == row.cost
+  expect question.comparison().cost == row.cost
 }
 
 test "a cent below the market value, the cap and the improvements are both reported" {
-  question = improved(valued_at("246000.01"))
+  question = maple_street().set("property.market_value", "246000.01").with_improvements("40000")
   expect opening(question) == [
     "Market value $246,000.01",
     "Assessed at $246,000.00, held down by the 3% assessment cap",
     "That includes $40,000.00 for improvements.",
   ]
 
-  expect comparison_for(question).cost == 164.60
+  expect question.comparison().cost == 164.60
 }
 
 test "a cap that holds the assessment down is given as a percentage" {
@@ -156,27 +167,30 @@ test "a cap that holds the assessment down is given as a percentage" {
     ("50", "Assessed at $300,000.00"),
   )
 
-  expect opening(example.replace(`cap": 3`, "cap\": {cap}"))[1] == line
+  expect opening(maple_street().set("area.assessment_cap", cap))[1] == line
 }
 
 test "where 35% of value is assessed, the market value and the improvements are scaled" {
-  question = improved(valued_at("119000").replace("200000", "70000"), "14000")
+  question = maple_street()
+    .set("property.market_value", "119000")
+    .set("property.last_assessment", "70000")
+    .with_improvements("14000")
   expect opening(question) == [
     "Market value $119,000.00",
     "Assessed at $86,100.00, held down by the 3% assessment cap",
     "That includes $14,000.00 for improvements.",
   ]
 
-  expect comparison_for(question).cost == 84.65
+  expect question.comparison().cost == 84.65
 }
 
 // Replacing levies.
 
 test "replacing nothing is answered as if `replaces` were left out" {
-  question = replacing("Technology", "3", "")
-  expect question.contains(`"replaces": []`)
-  expect answer(question, false) == example_report
-  expect answer(question, true) == example_answer
+  question = maple_street().replacing([])
+  expect question.text().contains(`"replaces":[]`)
+  expect question.report() == maple_street_report
+  expect question.json_answer() == maple_street_answer
 }
 
 test "an exemption covers only the new levy if that has a name of its own, and otherwise both" {
@@ -189,12 +203,15 @@ test "an exemption covers only the new levy if that has a name of its own, and o
     {
       "name": "Renewal",
       "takes_off": { "dollars": 50000 },
-      "covers": [{ "district": "Schools", "levy": "NAME" }]
-    },
+      "covers": [{ "district": "Schools" }]
+    }
     `
-  question = replacing(name, "5", operating_expires)
-    .replace(`"exemptions": [`, `"exemptions": [` + exemption.replace("NAME", name))
-  renewal = comparison_for(question).replacement else panic("a renewal has a bill at today's rates")
+  question = maple_street()
+    .proposing(name, "5")
+    .replacing([operating_expires])
+    .add_to("property.exemptions", exemption)
+    .set("property.exemptions.1.covers.0.levy", "\"{name}\"")
+  renewal = question.replacement()
   expect renewal.today.total.text() == today
   expect renewal.if_passes.text() == if_passes and renewal.if_fails.text() == if_fails
   expect opening(question)[1] == "Assessed at $206,000.00, held down by the 3% assessment cap"
@@ -203,7 +220,7 @@ test "an exemption covers only the new levy if that has a name of its own, and o
 // Writing JSON.
 
 test "a replacement's JSON" {
-  document = json.parse(answer(replacement, true))
+  document = json.parse(answer(replacement_question, true))
   added = document.at("replacement")
   expect added.at("today").decode<Bill>() == levy_bill.calculate(house(), town())
   expect added.at("if_passes").json() == "-24.50" and added.at("if_fails").json() == "-900.00"
@@ -253,25 +270,34 @@ test "JSON keeps a negative cost and an awkward name" {
 // Reading JSON.
 
 // Each of these would give a plausible but wrong bill if it were accepted.
-test "input that could be misread is refused" {
-  (right, wrong, message) = each(
-    (`"exemptions": [`, `"exemptions": [], "exemptions": [`, `exemptions": appears twice`),
-    (`"levy": "Operating"`, `"levi": "Operating"`, "levi isn't allowed here. Did you mean levy?"),
-    ("26000", `26000, "percent": 5`, `takes_off.dollars": isn't valid`),
-    ("26000", "-26000", `takes_off.dollars": must be at least 0`),
-    (`"rate": 5`, `"rate": -5`, `rate": must be at least 0`),
-    (`"rate": 5`, `"rate": 5.0000001`, `rate": must have at most 6 digits after the point`),
-    (`cap": 3`, `cap": -3`, `assessment_cap": must be at least 0`),
-    (`cap": 3`, `cap": 3.00001`, `assessment_cap": must have at most 4 digits after the point`),
-  )
+table Misleading  | field: Str                                | value: Str  | message: Str {
+  two_reliefs     | "property.exemptions.0.takes_off.percent" | "5"         | `takes_off.dollars": isn't valid`
+  negative_relief | "property.exemptions.0.takes_off.dollars" | "-26000"    | `takes_off.dollars": must be at least 0`
+  negative_rate   | "area.districts.2.levies.0.rate"          | "-5"        | `rate": must be at least 0`
+  too_fine_a_rate | "area.districts.2.levies.0.rate"          | "5.0000001" | `rate": must have at most 6 digits after the point`
+  negative_cap    | "area.assessment_cap"                     | "-3"        | `assessment_cap": must be at least 0`
+  too_fine_a_cap  | "area.assessment_cap"                     | "3.00001"   | `assessment_cap": must have at most 4 digits after the point`
+}
 
-  said = answer(example.replace(right, wrong), false) catch e { "{e}" }
-  expect said.ends_with(message)
+test "input that could be misread is refused" {
+  row = each(Misleading.all)
+  expect report_or_refusal(maple_street().set(row.field, row.value).text()).ends_with(row.message)
+}
+
+test "a field that's given twice is refused" {
+  question = maple_street_question.replace(`"exemptions":`, `"exemptions": [], "exemptions":`)
+  expect report_or_refusal(question).ends_with(`exemptions": appears twice`)
+}
+
+test "a target whose `levy` is misspelled isn't taken for the whole district" {
+  question = maple_street()
+    .set("property.exemptions.0.covers.1", `{ "district": "Schools", "levi": "Operating" }`)
+  expect report_or_refusal(question.text()).ends_with("levi isn't allowed here. Did you mean levy?")
 }
 
 // Changes one byte of a valid input, or truncates the input there.
 test "damaged input doesn't crash or hang the program" (position: u16, new_byte: u8?) {
-  var input = copy example.bytes
+  var input = copy maple_street_question.bytes
   index = Int(position) % input.size
   if new_byte is some(byte) { input[index] = byte } else { input.truncate(index) }
   _ = tasks.isolated(

@@ -4,27 +4,35 @@ import json
 import levy_bill { Comparison, Proposal }
 import server/scenarios { CommandResult, run_command, start_command }
 import ./question_helpers {
-  example, example_answer, example_report, improved, operating_expires, replacement,
-  replacement_report, replacing,
+  maple_street, maple_street_answer, maple_street_question, maple_street_report, operating_expires,
+  replacement_question, replacement_report,
 }
 import ../samples { house, limited, town }
 
 fn with_tool(scene: fn()) {
-  scenarios.run(main, autostart: false, files: [("house.json", example)], scene)
+  scenarios.run(main, autostart: false, files: [("house.json", maple_street_question)], scene)
+}
+
+// The command explains the mistake, prints no bill and exits with 1.
+fn expect_refusal(input: Str, message: Str, arguments: Str = "") {
+  with_tool(() => {
+    expect run_command(arguments, input: input)
+      == CommandResult { exit_code: 1, stderr: "levy-bill: {message}\n" }
+  })
 }
 
 // Answers.
 
 test "the example's report" with scenarios {
   with_tool(() => {
-    expect run_command("house.json") == CommandResult { stdout: example_report }
+    expect run_command("house.json") == CommandResult { stdout: maple_street_report }
   })
 }
 
 // Other programs read these names, so the text is compared, and not what it decodes to.
 test "the example's JSON" with scenarios {
   with_tool(() => {
-    expect run_command("--json house.json") == CommandResult { stdout: example_answer }
+    expect run_command("--json house.json") == CommandResult { stdout: maple_street_answer }
   })
 }
 
@@ -34,55 +42,53 @@ test "the JSON output is the library's comparison" with scenarios {
     from_file = run_command("--json house.json")
     expect json.decode_strict<Comparison>(from_file.stdout)
       == levy_bill.compare(house(), town(), proposal)
-    expect run_command("--json", input: example) == CommandResult { stdout: from_file.stdout }
+    expect run_command("--json", input: maple_street_question)
+      == CommandResult { stdout: from_file.stdout }
   })
 }
 
 test "a replacement's report" with scenarios {
   with_tool(() => {
-    expect run_command("", input: replacement) == CommandResult { stdout: replacement_report }
+    expect run_command("", input: replacement_question)
+      == CommandResult { stdout: replacement_report }
   })
 }
 
 // Mistakes in the input.
 
-// Each row makes one mistake in the example.
-table Mistake      | right: Str                    | wrong: Str               | message: Str {
-  negative         | "300000"                      | "-1"                     | `"property.market_value": must be at least 0`
-  part_of_a_cent   | "300000"                      | "1.005"                  | `"property.market_value": must have at most 2 digits after the point`
-  over_100_percent | `"dollars": 26000`            | `"percent": 101`         | `"property.exemptions[0].takes_off.percent": must be 0 to 100`
-  misspelled_field | "rate_ceiling"                | "ceiling"                | `"area": line 15: the name at column 5 isn't allowed here. Did you mean rate_ceiling?`
-  missing_field    | `, "is_under_ceiling": false` | ""                       | `"area.districts[2].levies[1].is_under_ceiling": is needed`
-  unknown_levy     | `"levy": "Operating"`         | `"levy": "Op\u001b"`     | `the exemption "Homestead" covers "Op\x1b", which isn't a levy of "Schools"`
-  huge_rate        | `"rate": 5,`                  | `"rate": 9223372036854,` | "the values or rates are too large to add up exactly"
+// Each row gives one of Maple Street's fields a wrong value.
+table Mistake      | field: Str                            | value: Str           | message: Str {
+  negative         | "property.market_value"               | "-1"                 | `"property.market_value": must be at least 0`
+  part_of_a_cent   | "property.market_value"               | "1.005"              | `"property.market_value": must have at most 2 digits after the point`
+  negative_work    | "property.improvements"               | "-1"                 | `"property.improvements": must be at least 0`
+  tiny_work        | "property.improvements"               | "0.001"              | `"property.improvements": must have at most 2 digits after the point`
+  over_100_percent | "property.exemptions.0.takes_off"     | `{ "percent": 101 }` | `"property.exemptions[0].takes_off.percent": must be 0 to 100`
+  unknown_levy     | "property.exemptions.0.covers.1.levy" | `"Op\u001b"`         | `the exemption "Homestead" covers "Op\x1b", which isn't a levy of "Schools"`
+  huge_rate        | "area.districts.2.levies.0.rate"      | "9223372036854"      | "the values or rates are too large to add up exactly"
 }
 
 test "a mistake in the input is explained, and no bill is printed" with scenarios {
   mistake = each(Mistake.all)
-  with_tool(() => {
-    expect run_command("", input: example.replace(mistake.right, mistake.wrong))
-      == CommandResult { exit_code: 1, stderr: "levy-bill: {mistake.message}\n" }
-  })
+  expect_refusal(maple_street().set(mistake.field, mistake.value).text(), mistake.message)
 }
 
-test "a mistake in the improvements is explained, and no bill is printed" with scenarios {
-  (amount, message) =
-    each(("-1", "must be at least 0"), ("0.001", "must have at most 2 digits after the point"))
-  stderr = "levy-bill: \"property.improvements\": {message}\n"
-  with_tool(() => {
-    expect run_command("", input: improved(example, amount))
-      == CommandResult { exit_code: 1, stderr }
-  })
+test "a misspelled field is refused" with scenarios {
+  expect_refusal(
+    maple_street_question.replace(`"rate_ceiling":`, `"ceiling":`),
+    `"area": line 15: the name at column 5 isn't allowed here. Did you mean rate_ceiling?`,
+  )
+}
+
+test "a missing field is refused" with scenarios {
+  question = maple_street().without("area.districts.2.levies.1.is_under_ceiling")
+  expect_refusal(question.text(), `"area.districts[2].levies[1].is_under_ceiling": is needed`)
 }
 
 test "an exemption that covers nothing is refused, whatever it takes off" with scenarios {
-  covers = `[{ "district": "County" }, { "district": "Schools", "levy": "Operating" }]`
-  input = example.replace(covers, "[]").replace("26000", each("26000", "0"))
-  arguments = each("", "--json")
-  stderr = "levy-bill: the exemption \"Homestead\" covers nothing\n"
-  with_tool(() => {
-    expect run_command(arguments, input: input) == CommandResult { exit_code: 1, stderr }
-  })
+  question = maple_street()
+    .set("property.exemptions.0.covers", "[]")
+    .set("property.exemptions.0.takes_off.dollars", each("26000", "0"))
+  expect_refusal(question.text(), `the exemption "Homestead" covers nothing`, each("", "--json"))
 }
 
 test "a mistake in a replacement is explained, and no bill is printed" with scenarios {
@@ -104,10 +110,7 @@ test "a mistake in a replacement is explained, and no bill is printed" with scen
     ("Technology", `{ "expires": true }`, `"proposal.replaces[0].levy": is needed`),
   )
 
-  with_tool(() => {
-    expect run_command("", input: replacing(name, "3", replaces))
-      == CommandResult { exit_code: 1, stderr: "levy-bill: {message}\n" }
-  })
+  expect_refusal(maple_street().proposing(name, "3").replacing([replaces]).text(), message)
 }
 
 // Files, options and lost output.
