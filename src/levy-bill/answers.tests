@@ -5,14 +5,11 @@ import ./question_helpers {
   Input, maple_street, maple_street_answer, maple_street_question, maple_street_report,
   operating_expires, replacement_question,
 }
+import ./report_helpers { first_section }
 import ../samples { house, town }
 
 fn taxable_by_levy(bill: Bill) -> List<Amount> {
   bill.districts.flat_map(district => district.lines).map(line => line.taxable)
-}
-
-fn opening(question: Input) -> List<Text> {
-  question.report().cut_text("\n\n").0.lines().map(line => "{line}")
 }
 
 fn report_or_refusal(question: Str) -> Text {
@@ -25,7 +22,7 @@ test "a last assessment of 0 is answered as if it were left out" {
   zero = maple_street().set("property.last_assessment", "0")
   left_out = maple_street().without("property.last_assessment")
   said = zero.report()
-  expect said.lines()[1] == "Assessed at $300,000.00"
+  expect first_section(said)[1] == "Assessed at $300,000.00"
   expect said == left_out.report()
   expect zero.json_answer() == left_out.json_answer()
 
@@ -36,7 +33,7 @@ test "a last assessment of 0 is answered as if it were left out" {
 
 test "a last assessment of a cent is taken at its word" {
   said = maple_street().set("property.last_assessment", "0.01").report()
-  expect said.lines()[1] == "Assessed at $0.01, held down by the 3% assessment cap"
+  expect first_section(said)[1] == "Assessed at $0.01, held down by the 3% assessment cap"
   expect said.ends_with("Total    $0.00\n\nThe proposal wouldn't change this year's bill.\n")
 }
 
@@ -78,7 +75,7 @@ test "improvements are added to the cent" {
     maple_street().set("property.last_assessment", "100000.33").with_improvements("12345.67")
   comparison = question.comparison()
   expect comparison.without_proposal.assessed == 115_346 and comparison.cost == 99.28
-  expect question.report().lines()[2] == "That includes $12,345.67 for improvements."
+  expect first_section(question.report())[2] == "That includes $12,345.67 for improvements."
 }
 
 test "a cap of 0 doesn't hold improvements back" {
@@ -115,14 +112,14 @@ test "improvements of 0 are answered as if they were left out" {
 
 test "a market value from before the work doesn't hide the improvements" {
   question = maple_street().set("property.market_value", "200000").with_improvements("40000")
-  expect opening(question) == [
+  expect first_section(question.report()) == [
     "Market value $200,000.00",
     "Assessed at $200,000.00",
     "That's the full market value, which should include $40,000.00 for improvements.",
   ]
 
   expect question.comparison().cost == 141.60
-  expect opening(question.with_improvements("0"))
+  expect first_section(question.with_improvements("0").report())
     == ["Market value $200,000.00", "Assessed at $200,000.00"]
 }
 
@@ -137,7 +134,7 @@ table FullValue   | value: Str | built: Str | assessed: Str | reported: Str | co
 test "at the full market value, the whole of the improvements is reported" {
   row = each(FullValue.all)
   question = maple_street().set("property.market_value", row.value).with_improvements(row.built)
-  expect opening(question) == [
+  expect first_section(question.report()) == [
     "Market value {row.assessed}",
     "Assessed at {row.assessed}",
     "That's the full market value, which should include {row.reported} for improvements.",
@@ -148,7 +145,7 @@ test "at the full market value, the whole of the improvements is reported" {
 
 test "a cent below the market value, the cap and the improvements are both reported" {
   question = maple_street().set("property.market_value", "246000.01").with_improvements("40000")
-  expect opening(question) == [
+  expect first_section(question.report()) == [
     "Market value $246,000.01",
     "Assessed at $246,000.00, held down by the 3% assessment cap",
     "That includes $40,000.00 for improvements.",
@@ -167,7 +164,7 @@ test "a cap that holds the assessment down is given as a percentage" {
     ("50", "Assessed at $300,000.00"),
   )
 
-  expect opening(maple_street().set("area.assessment_cap", cap))[1] == line
+  expect first_section(maple_street().set("area.assessment_cap", cap).report())[1] == line
 }
 
 test "where 35% of value is assessed, the market value and the improvements are scaled" {
@@ -175,7 +172,7 @@ test "where 35% of value is assessed, the market value and the improvements are 
     .set("property.market_value", "119000")
     .set("property.last_assessment", "70000")
     .with_improvements("14000")
-  expect opening(question) == [
+  expect first_section(question.report()) == [
     "Market value $119,000.00",
     "Assessed at $86,100.00, held down by the 3% assessment cap",
     "That includes $14,000.00 for improvements.",
@@ -214,7 +211,8 @@ test "an exemption covers only the new levy if that has a name of its own, and o
   renewal = question.replacement()
   expect renewal.today.total.text() == today
   expect renewal.if_passes.text() == if_passes and renewal.if_fails.text() == if_fails
-  expect opening(question)[1] == "Assessed at $206,000.00, held down by the 3% assessment cap"
+  expect first_section(question.report())[1]
+    == "Assessed at $206,000.00, held down by the 3% assessment cap"
 }
 
 // Writing JSON.

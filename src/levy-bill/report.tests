@@ -1,10 +1,64 @@
-import levy_bill { District, Exemption, Levy, Proposal, Replaced, Target }
+import levy_bill { District, Exemption, Target }
+import ./report_helpers {
+  comparison_on, first_section, last_section, read_units, report_for, report_on,
+}
 import ../model { Outcome, World }
-import ../samples { crowded_town, expiring, for_schools, house, limited, ongoing, outside, town }
+import ../samples { crowded_town, expiring, house, limited, ongoing, outside, town }
 
-fn report_for(property: Property, area: TaxArea, levy: Levy, replaces: [Replaced] = []) -> Text {
-  proposal = for_schools(levy, replaces)
-  render(property, area, proposal, levy_bill.compare(property, area, proposal))
+const rounding_line = "The ceiling is already full, so that change comes only from rounding."
+
+// The levies under the ceiling ask for exactly its 10 mills.
+fn full_town() -> TaxArea {
+  TaxArea {
+    rate_ceiling: 10,
+    districts: [
+      District { name: "County", levies: [limited("General", 5)] },
+      District { name: "Schools", levies: [limited("Operating", 5), outside("Bond", 1)] },
+    ],
+  }
+}
+
+fn plain_house() -> Property { Property { market_value: 300_000 } }
+
+fn house_exempt_from(take target: Target) -> Property {
+  senior = Exemption { name: "Senior", takes_off: :dollars(30_000), covers: [target] }
+  Property { ..plain_house(), exemptions: [senior] }
+}
+
+// Returns the totals of both bills, and of the changes.
+fn totals(report: Str) -> List<Text> {
+  report.lines()
+    .filter(line => line.starts_with("Total "))
+    .map(line => "{line.trim_prefix("Total").trim()}")
+}
+
+fn next_words(edit rows: List<Str>) -> List<Text> { rows.remove(0).words().map(word => "{word}") }
+
+fn expect_bill(section: Str, bill: Bill) {
+  var rows = section.lines()
+  rows.remove_range(0, 2)  // the title and the headings
+  for district in bill.districts {
+    expect next_words(edit rows) is [name, taxable, total]
+      and name == district.name
+      and read_units(taxable, 2) == district.taxable.units
+      and read_units(total, 2) == district.total.units
+
+    for line in district.lines {
+      words = next_words(edit rows)
+      expect words[0] == line.levy.name
+      expect read_units(words[1], 2) == line.taxable.units
+      expect read_units(words[2], 6) == line.billed_rate.units
+      expect read_units(words[3], 2) == line.tax.units
+      if line.billed_rate == line.levy.rate {
+        expect words.size == 4
+      } else {
+        expect words[4..] is ["reduced", "from", asked, "mills"]
+          and read_units(asked, 6) == line.levy.rate.units
+      }
+    }
+  }
+
+  expect next_words(edit rows) is ["Total", total] and read_units(total, 2) == bill.total.units
 }
 
 test "a levy that reduces no other is reported by its cost alone" {
@@ -41,8 +95,6 @@ test "the cap isn't credited for a value that fell" {
   expect report.starts_with("Market value $150,000.00\nAssessed at $150,000.00\n")
 }
 
-fn first_section(report: Str) -> List<Str> { report.cut_text("\n\n").0.lines() }
-
 test "improvements are reported under the assessment, for a new levy or a renewal" {
   property = Property { ..house(), improvements: 40_000 }
   report = each(
@@ -55,11 +107,6 @@ test "improvements are reported under the assessment, for a new levy or a renewa
     "Assessed at $246,000.00, held down by the 3% assessment cap",
     "That includes $40,000.00 for improvements.",
   ]
-}
-
-fn report_on(world: World) -> Text {
-  comparison = levy_bill.compare(world.property(), world.area(), world.proposal())
-  render(world.property(), world.area(), world.proposal(), comparison)
 }
 
 test "whatever improvements are entered are reported whole, once, under the assessment" (
@@ -76,7 +123,7 @@ test "whatever improvements are entered are reported whole, once, under the asse
   }
 
   report = report_on(world)
-  expect first_section(report)[2..].map(line => "{line}") == expected
+  expect first_section(report)[2..] == expected
   expect report.count("improvements") == expected.size
 }
 
@@ -110,10 +157,6 @@ test "any cap that holds an assessment down reads back as it was entered" (drawn
   expect not (percent.contains(".") and percent.bytes.last() is some('0' | '.'))
 }
 
-fn last_section(report: Str) -> List<Str> {
-  (report.split_text("\n\n").last() else panic("a report has sections")).lines()
-}
-
 test "a renewal is compared with today's rates" {
   report = report_for(house(), town(), limited("Operating", 6), [expiring("Operating")])
   expect last_section(report) == [
@@ -141,33 +184,6 @@ test "each lost exemption gets one line, whatever its name holds" {
     `The exemption "Homestead" wouldn't cover the new levy.`,
     "The exemption \"a\u{fffd}\u{fffd}b \" wouldn't cover the new levy.",
   ]
-}
-
-const rounding_line = "The ceiling is already full, so that change comes only from rounding."
-
-// The levies under the ceiling ask for exactly its 10 mills.
-fn full_town() -> TaxArea {
-  TaxArea {
-    rate_ceiling: 10,
-    districts: [
-      District { name: "County", levies: [limited("General", 5)] },
-      District { name: "Schools", levies: [limited("Operating", 5), outside("Bond", 1)] },
-    ],
-  }
-}
-
-fn plain_house() -> Property { Property { market_value: 300_000 } }
-
-fn house_exempt_from(take target: Target) -> Property {
-  senior = Exemption { name: "Senior", takes_off: :dollars(30_000), covers: [target] }
-  Property { ..plain_house(), exemptions: [senior] }
-}
-
-// Returns the totals of both bills, and of the changes.
-fn totals(report: Str) -> List<Text> {
-  report.lines()
-    .filter(line => line.starts_with("Total "))
-    .map(line => "{line.trim_prefix("Total").trim()}")
 }
 
 test "a saving that comes only from rounding is explained" {
@@ -227,8 +243,8 @@ test "rounding is blamed exactly when a full ceiling is shared, and is then the 
   world.value = each(drawn.value, 30_000_000)  // A tiny value would seldom have a cost.
   world.exemptions.truncate(each(drawn.exemptions.size, 1, 0))
 
-  comparison = levy_bill.compare(world.property(), world.area(), world.proposal())
-  report = render(world.property(), world.area(), world.proposal(), comparison)
+  comparison = comparison_on(world)
+  report = report_on(world)
   is_blamed = report.contains("rounding")
   expect is_blamed == (comparison.cost != 0 and world.shares_full_ceiling(:passed))
   if is_blamed {
@@ -290,9 +306,7 @@ test "a replacement's ending matches the model, and rounding is the cause where 
   world.value = each(drawn.value, 30_000_000)
   world.exemptions.truncate(each(drawn.exemptions.size, 1, 0))
 
-  comparison = levy_bill.compare(world.property(), world.area(), world.proposal())
-  report = render(world.property(), world.area(), world.proposal(), comparison)
-  var lines = last_section(report)
+  var lines = last_section(report_on(world))
   for (outcome, verb) in [(Outcome.passed, "passes"), (Outcome.failed, "fails")] {
     change = Usd.units(world.owed(outcome).sum() - world.owed(:today).sum())
     expect lines.remove(0) == "If it {verb}, you'd pay {against_today(change)}."
@@ -302,50 +316,14 @@ test "a replacement's ending matches the model, and rounding is the cause where 
     }
   }
 
-  expect lines.map(line => "{line}")
+  expect lines
     == world.lost_exemptions().map(name => "The exemption \"{name}\" wouldn't cover the new levy.")
-}
-
-// Reads a figure such as "-$1,200.50" or "2.4" back, as a count of its smallest unit.
-fn read_units(figure: Str, places: Size) -> Int? {
-  plain = figure.replace("$", "").replace(",", "")
-  (whole, fraction) = plain.cut('.')
-  "{whole}{(fraction else "").pad_end(places, '0')}".to_int()
-}
-
-fn next_words(edit rows: List<Str>) -> List<Text> { rows.remove(0).words().map(word => "{word}") }
-
-fn expect_bill(section: Str, bill: Bill) {
-  var rows = section.lines()
-  rows.remove_range(0, 2)  // the title and the headings
-  for district in bill.districts {
-    expect next_words(edit rows) is [name, taxable, total]
-      and name == district.name
-      and read_units(taxable, 2) == district.taxable.units
-      and read_units(total, 2) == district.total.units
-
-    for line in district.lines {
-      words = next_words(edit rows)
-      expect words[0] == line.levy.name
-      expect read_units(words[1], 2) == line.taxable.units
-      expect read_units(words[2], 6) == line.billed_rate.units
-      expect read_units(words[3], 2) == line.tax.units
-      if line.billed_rate == line.levy.rate {
-        expect words.size == 4
-      } else {
-        expect words[4..] is ["reduced", "from", asked, "mills"]
-          and read_units(asked, 6) == line.levy.rate.units
-      }
-    }
-  }
-
-  expect next_words(edit rows) is ["Total", total] and read_units(total, 2) == bill.total.units
 }
 
 test "the tables read back as the comparison" (drawn: World) {
   world = each(drawn, drawn.replacing_nothing())
-  comparison = levy_bill.compare(world.property(), world.area(), world.proposal())
-  report = render(world.property(), world.area(), world.proposal(), comparison)
+  comparison = comparison_on(world)
+  report = report_on(world)
   var sections = report.split_text("\n\n").list(), heading: Str = "Change by district"
   if comparison.replacement is some(replacement) {
     expect_bill(sections.remove(1), replacement.today)
