@@ -5,6 +5,8 @@ fn covering(take target: Target) -> Exemption {
   Exemption { name: "Senior", takes_off: :percent(50), covers: [target] }
 }
 
+fn message(error: NameError) -> Text { "{error}" }
+
 test "two districts may each have a levy of the same name" {
   check(town().districts, house().exemptions)
 }
@@ -50,8 +52,6 @@ test "an exemption has to name a district, or one of that district's levies" {
   ]) fails :unknown_exempt_levy("Senior", "County", "Bond")
 }
 
-fn message(error: NameError) -> Text { "{error}" }
-
 test message {
   :repeated_district("Fire")                     => `the district "Fire" is listed twice`
   :repeated_levy("Fire", "Bond")                 => `"Fire" has two levies named "Bond"`
@@ -60,4 +60,6 @@ test message {
   :unknown_exempt_district("Senior", "Fire")     => `the exemption "Senior" covers "Fire", which isn't one of the districts`
   :unknown_exempt_levy("Senior", "Fire", "Bond") => `the exemption "Senior" covers "Bond", which isn't a levy of "Fire"`
   :exemption_covers_nothing("Senior")            => `the exemption "Senior" covers nothing`
+  :unknown_replaced_levy("Fire", "Bond")         => `the proposal replaces "Bond", which isn't a levy of "Fire"`
+  :repeated_replaced_levy("Bond")                => `the proposal replaces "Bond" twice`
 }
