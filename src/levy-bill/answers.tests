@@ -37,6 +37,29 @@ test "a last assessment of a cent is taken at its word" {
   expect said.ends_with("Total    $0.00\n\nThe proposal wouldn't change this year's bill.\n")
 }
 
+// Exemptions and the ceiling.
+
+test "an exemption that's entered under two names counts twice" {
+  again = `
+    {
+      "name": "Homestead exemption",
+      "takes_off": { "dollars": 26000 },
+      "covers": [{ "district": "County" }, { "district": "Schools", "levy": "Operating" }]
+    }
+    `
+  comparison = maple_street().add_to("property.exemptions", again).comparison()
+  expect comparison.without_proposal.total == 1_798.50
+  expect comparison.with_proposal.total == 1_984.70
+  expect comparison.cost == 186.20
+}
+
+test "a ceiling of 0 is taken at its word" {
+  question = maple_street().set("area.rate_ceiling", "0")
+  comparison = question.comparison()
+  expect comparison.without_proposal.total == 257.50 and comparison.with_proposal.total == 257.50
+  expect question.report().ends_with("\nThe proposal wouldn't change this year's bill.\n")
+}
+
 // Improvements.
 
 test "a new garage is taxed on both bills" {
@@ -215,6 +238,18 @@ test "an exemption covers only the new levy if that has a name of its own, and o
     == "Assessed at $206,000.00, held down by the 3% assessment cap"
 }
 
+test "a replaced levy of 0 mills counts like any other, and can lose an exemption" {
+  old_bond = `{ "name": "Old bond", "rate": 0, "is_under_ceiling": false }`
+  question = maple_street()
+    .add_to("area.districts.2.levies", old_bond)
+    .proposing("Renewal", "5")
+    .replacing([`{ "levy": "Old bond", "expires": true }`, operating_expires])
+  renewal = question.replacement()
+  expect renewal.if_passes == 130 and renewal.if_fails == -900
+  expect renewal.lost_exemptions == ["Homestead"]
+  expect question.report().ends_with("The exemption \"Homestead\" wouldn't cover the new levy.\n")
+}
+
 // Writing JSON.
 
 test "a replacement's JSON" {
@@ -266,6 +301,33 @@ test "JSON keeps a negative cost and an awkward name" {
 }
 
 // Reading JSON.
+
+test "a target whose `levy` is null is the whole district" {
+  comparison = maple_street().set("property.exemptions.0.covers.1.levy", "null").comparison()
+  expect comparison.without_proposal.total == 1_974 and comparison.with_proposal.total == 2_056.20
+  expect comparison.cost == 82.20
+}
+
+test "a null last assessment, cap or ceiling is answered as if it were left out" {
+  (field, cost) = each(
+    ("property.last_assessment", "191.60"),
+    ("area.assessment_cap", "191.60"),
+    ("area.rate_ceiling", "618.00"),
+  )
+
+  question = maple_street().set(field, "null")
+  expect question.comparison().cost.text() == cost
+  expect question.json_answer() == maple_street().without(field).json_answer()
+}
+
+test "a number may have an exponent or be in quotes" {
+  question = maple_street().set("property.market_value", each("3e5", `"300000"`))
+  expect question.json_answer() == maple_street_answer
+}
+
+test "a byte order mark is ignored" {
+  expect answer("\u{feff}{maple_street_question}", true) == maple_street_answer
+}
 
 // Each of these would give a plausible but wrong bill if it were accepted.
 table Misleading  | field: Str                                | value: Str  | message: Str {

@@ -60,6 +60,8 @@ test "a replacement's report" with scenarios {
 table Mistake      | field: Str                            | value: Str           | message: Str {
   negative         | "property.market_value"               | "-1"                 | `"property.market_value": must be at least 0`
   part_of_a_cent   | "property.market_value"               | "1.005"              | `"property.market_value": must have at most 2 digits after the point`
+  quoted_exponent  | "property.market_value"               | `"3e5"`              | `"property.market_value": isn't valid`
+  null_work        | "property.improvements"               | "null"               | `"property.improvements": is null`
   negative_work    | "property.improvements"               | "-1"                 | `"property.improvements": must be at least 0`
   tiny_work        | "property.improvements"               | "0.001"              | `"property.improvements": must have at most 2 digits after the point`
   over_100_percent | "property.exemptions.0.takes_off"     | `{ "percent": 101 }` | `"property.exemptions[0].takes_off.percent": must be 0 to 100`
@@ -111,6 +113,21 @@ test "a mistake in a replacement is explained, and no bill is printed" with scen
   )
 
   expect_refusal(maple_street().proposing(name, "3").replacing([replaces]).text(), message)
+}
+
+test "a mistake in `replaces` is told first, then a clash of names, then an exemption's"
+    with scenarios {
+  (name, replaced, message) = each(
+    ("Bond", "Library", `the proposal replaces "Library", which isn't a levy of "Schools"`),
+    ("Bond", "Operating", `"Schools" has two levies named "Bond"`),
+    ("Renewal", "Operating", `the exemption "Homestead" covers nothing`),
+  )
+
+  question = maple_street()
+    .set("property.exemptions.0.covers", "[]")
+    .proposing(name, "3")
+    .replacing(["\{ \"levy\": \"{replaced}\", \"expires\": true }"])
+  expect_refusal(question.text(), message)
 }
 
 // Files, options and lost output.

@@ -360,6 +360,22 @@ test "a long name is printed whole, above its figures" {
     """)
 }
 
+test "a name of up to 60 characters, with its indent, shares a line with its figures" {
+  extra = each(0, 1)
+  fire = "F".repeat(60 + extra)
+  proposed = "T".repeat(58 + extra)
+  var area = town()
+  area.districts[1].name = fire
+  report = report_for(house(), area, limited(proposed, 3))
+
+  unpadded = report.lines().map(line => line.words().list().join(" ")).join("\n")
+  gap = if extra == 0 { " " } else { "\n" }
+  expect unpadded.contains("\n{fire}{gap}$206,000.00 $309.00\n")
+  expect unpadded.contains("\n{fire}{gap}$206,000.00 $247.20\n")
+  expect unpadded.contains("\n{fire}{gap}-$61.80\n")
+  expect unpadded.contains("\n{proposed}{gap}$206,000.00 2.4 $494.40 reduced from 3 mills\n")
+}
+
 test "one long name doesn't lengthen every row" {
   name = "x".repeat(10_000)
   report = report_for(house(), town(), outside(name, 1))
