@@ -1,21 +1,13 @@
 // Writes a comparison for a resident to read.
-import levy_bill {
-  Bill, Comparison, Line, Mills, Property, Proposal, Replaced, Replacement, TaxArea, Usd,
-}
-import unicode
+import levy_bill { Bill, Comparison, Line, Property, Proposal, Replaced, Replacement, TaxArea, Usd }
+import ./figures { dollars, mills, percentage, signed_dollars }
+import ./tables { Row, lay_out, printable_line }
 import ../rounding {
   all_tax_the_same, are_equal_unrounded, end_under_ceiling, failing_keeps_total,
   passing_keeps_total,
 }
 
-// A longer name gets a line to itself, or every row of its table would be padded to match it.
-const max_name_chars = 60
-
 const rounding_note = "The ceiling is already full, so that change comes only from rounding.\n"
-
-data Row { name: Text, figures: List<Text> }
-
-fn Row.new(name: Str, take figures: List<Text>) -> Row { Row { name, figures } }
 
 pub fn render(
   property: Property,
@@ -50,7 +42,7 @@ fn assessment(property: Property, area: TaxArea, bill: Bill) -> Text {
   }
 
   remark = if bill.assessed < property.market_value and area.assessment_cap is some(cap) {
-    ", held down by the {cap.text().without_trailing_zeros()}% assessment cap"
+    ", held down by the {percentage(cap)} assessment cap"
   } else {
     ""
   }
@@ -120,27 +112,6 @@ fn changes(comparison: Comparison) -> Text {
   var rows = comparison.changes.map(change => Row(change.district, [signed_dollars(change.amount)]))
   rows.push(Row("Total", [signed_dollars(comparison.cost)]))
   lay_out(rows, [:left, :right])
-}
-
-fn lay_out(rows: [Row], alignments: [unicode.Align]) -> Text {
-  var output = ""
-  for at, line in unicode.format_table(rows.map(row => row.cells()), alignments).lines() {
-    row = rows.get(at) else panic("a table has one line for each row")
-    if row.has_long_name() { output.add(printable_line(row.name)) }
-    output.add("{line}\n")
-  }
-
-  output
-}
-
-// A table of one cell, so that control characters are replaced as they are in the other tables.
-fn printable_line(take text: Text) -> Text { unicode.format_table([[text]], []) }
-
-fn Row.has_long_name(self) -> Bool { @name.char_count() > max_name_chars }
-
-fn Row.cells(self) -> List<Text> {
-  name: Text = if @has_long_name() { "" } else { @name }
-  [name] + @figures
 }
 
 fn conclusion(area: TaxArea, proposal: Proposal, comparison: Comparison) -> Text {
@@ -267,13 +238,3 @@ fn shared_taxable(bill: Bill) -> Usd? {
   first = try limited.first()
   if limited.all(line => line.taxable == first.taxable) { first.taxable } else { none }
 }
-
-// Leaves out the sign.
-fn dollars(amount: Usd) -> Text { "$" + amount.text().trim_prefix("-").with_commas() }
-
-fn signed_dollars(amount: Usd) -> Text {
-  sign = if amount > 0 { "+" } else if amount < 0 { "-" } else { "" }
-  "{sign}{dollars(amount)}"
-}
-
-fn mills(rate: Mills) -> Text { rate.text().without_trailing_zeros() }
