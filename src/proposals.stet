@@ -450,3 +450,12 @@ spec fn spares_line(before: Line, after: Line, added: Int) -> Bool {
     and (after.tax <= before.tax or added < 0)
     and (after == before or (before.levy.is_under_ceiling and added != 0))
 }
+
+// The bill at today's rates. If nothing is replaced, that's the one without the proposal.
+pub spec fn today_in(comparison: Comparison) -> Bill {
+  if comparison.replacement is some(replacement) {
+    replacement.today
+  } else {
+    comparison.without_proposal
+  }
+}

@@ -107,101 +107,11 @@ test "a cap of 0 doesn't hold improvements back" {
   expect comparison.without_proposal.assessed == 240_000 and comparison.cost == 161.60
 }
 
-test "where no cap applies, improvements add their line and change nothing else" {
-  uncapped = each(
-    maple_street().without("area.assessment_cap"),
-    maple_street().without("property.last_assessment"),
-    maple_street().set("property.last_assessment", "0"),
-  )
-
-  improved = uncapped.with_improvements("40000")
-  comparison = improved.comparison()
-  expect comparison.without_proposal.assessed == 300_000 and comparison.cost == 191.60
-
-  said = improved.report()
-  line = "That's the full market value, which should include $40,000.00 for improvements.\n"
-  expect said.starts_with("Market value $300,000.00\nAssessed at $300,000.00\n{line}\n")
-  expect said.replace(line, "") == uncapped.report()
-}
-
 test "improvements of 0 are answered as if they were left out" {
   question = maple_street().with_improvements("0")
   expect question.text().contains(`"improvements":0`)
   expect question.report() == maple_street_report
   expect question.json_answer() == maple_street_answer
-}
-
-// The report's opening lines.
-
-test "a market value from before the work doesn't hide the improvements" {
-  question = maple_street().set("property.market_value", "200000").with_improvements("40000")
-  expect first_section(question.report()) == [
-    "Market value $200,000.00",
-    "Assessed at $200,000.00",
-    "That's the full market value, which should include $40,000.00 for improvements.",
-  ]
-
-  expect question.comparison().cost == 141.60
-  expect first_section(question.with_improvements("0").report())
-    == ["Market value $200,000.00", "Assessed at $200,000.00"]
-}
-
-// Each row gives the example a market value that the assessment reaches.
-table FullValue   | value: Str | built: Str | assessed: Str | reported: Str | cost: Amount {
-  garage          | "240000"   | "40000"    | "$240,000.00" | "$40,000.00"  | 161.60
-  deck            | "205000"   | "5000"     | "$205,000.00" | "$5,000.00"   | 144.10
-  just_reached    | "246000"   | "40000"    | "$246,000.00" | "$40,000.00"  | 164.60
-  less_than_built | "30000"    | "40000"    | "$30,000.00"  | "$40,000.00"  | 56.60
-}
-
-test "at the full market value, the whole of the improvements is reported" {
-  row = each(FullValue.all)
-  question = maple_street().set("property.market_value", row.value).with_improvements(row.built)
-  expect first_section(question.report()) == [
-    "Market value {row.assessed}",
-    "Assessed at {row.assessed}",
-    "That's the full market value, which should include {row.reported} for improvements.",
-  ]
-
-  expect question.comparison().cost == row.cost
-}
-
-test "a cent below the market value, the cap and the improvements are both reported" {
-  question = maple_street().set("property.market_value", "246000.01").with_improvements("40000")
-  expect first_section(question.report()) == [
-    "Market value $246,000.01",
-    "Assessed at $246,000.00, held down by the 3% assessment cap",
-    "That includes $40,000.00 for improvements.",
-  ]
-
-  expect question.comparison().cost == 164.60
-}
-
-test "a cap that holds the assessment down is given as a percentage" {
-  (cap, line) = each(
-    ("0.03", "Assessed at $200,060.00, held down by the 0.03% assessment cap"),
-    ("2.50", "Assessed at $205,000.00, held down by the 2.5% assessment cap"),
-    ("10", "Assessed at $220,000.00, held down by the 10% assessment cap"),
-    ("0", "Assessed at $200,000.00, held down by the 0% assessment cap"),
-    ("0.0001", "Assessed at $200,000.20, held down by the 0.0001% assessment cap"),
-    ("50", "Assessed at $300,000.00"),
-  )
-
-  expect first_section(maple_street().set("area.assessment_cap", cap).report())[1] == line
-}
-
-test "where 35% of value is assessed, the market value and the improvements are scaled" {
-  question = maple_street()
-    .set("property.market_value", "119000")
-    .set("property.last_assessment", "70000")
-    .with_improvements("14000")
-  expect first_section(question.report()) == [
-    "Market value $119,000.00",
-    "Assessed at $86,100.00, held down by the 3% assessment cap",
-    "That includes $14,000.00 for improvements.",
-  ]
-
-  expect question.comparison().cost == 84.65
 }
 
 // Replacing levies.

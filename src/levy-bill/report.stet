@@ -1,7 +1,9 @@
 // Writes a comparison for a resident to read.
 import levy_bill { Bill, Comparison, Line, Property, Proposal, Replaced, Replacement, TaxArea, Usd }
-import ./figures { dollars, mills, percentage, signed_dollars }
+import ./figures { dollars, mills, signed_dollars }
+import ./opening { opening_lines }
 import ./tables { Row, lay_out, printable_line }
+import ../proposals { today_in }
 import ../rounding {
   all_tax_the_same, are_equal_unrounded, end_under_ceiling, failing_keeps_total,
   passing_keeps_total,
@@ -17,7 +19,7 @@ pub fn render(
 ) -> Text {
   if comparison.replacement is some(replacement) {
     return [
-      assessment(property, area, replacement.today),
+      opening_lines(property, area, replacement.today),
       "At today's rates\n" + itemize(replacement.today, area),
       "If it fails\n" + itemize(comparison.without_proposal, area),
       "If it passes\n" + itemize(comparison.with_proposal, area),
@@ -27,60 +29,12 @@ pub fn render(
   }
 
   [
-    assessment(property, area, comparison.without_proposal),
+    opening_lines(property, area, comparison.without_proposal),
     "Without the proposal\n" + itemize(comparison.without_proposal, area),
     "With the proposal\n" + itemize(comparison.with_proposal, area),
     "Change by district\n" + changes(comparison),
     conclusion(area, proposal, comparison),
   ].join("\n")
-}
-
-fn assessment(property: Property, area: TaxArea, bill: Bill) -> Text {
-  // Whatever an owner has built, they're shown the whole amount.
-  claim if property.improvements > 0 {
-    result.ends_with("{dollars(property.improvements)} for improvements.\n")
-  }
-
-  remark = if bill.assessed < property.market_value and area.assessment_cap is some(cap) {
-    ", held down by the {percentage(cap)} assessment cap"
-  } else {
-    ""
-  }
-
-  "Market value {dollars(property.market_value)}\nAssessed at {dollars(bill.assessed)}{remark}\n"
-    + improvements_note(property, bill)
-}
-
-// The input can't say whether the market value includes the work, so an assessment that reaches it
-// can't be said to either.
-fn improvements_note(property: Property, bill: Bill) -> Text {
-  if property.improvements == 0 { return "" }
-  amount = dollars(property.improvements)
-  if bill.assessed < property.market_value {
-    "That includes {amount} for improvements.\n"
-  } else {
-    "That's the full market value, which should include {amount} for improvements.\n"
-  }
-}
-
-// What an assessment is said to include is just what it would lose without the improvements,
-// however much of their value they added to the market value.
-pub proof fn included_amount_is_the_rise(
-  plain: Property,
-  improved: Property,
-  area: TaxArea,
-  proposal: Proposal,
-) {
-  require plain == Property { ..improved, market_value: plain.market_value, improvements: 0 }
-  require plain.market_value >= improved.market_value - improved.improvements
-  claim if levy_bill.compare(plain, area, proposal) returns before
-      and levy_bill.compare(improved, area, proposal) returns after {
-    note = improvements_note(improved, today_in(after))
-    rise = today_in(after).assessed - today_in(before).assessed
-    if note.starts_with("That includes") {
-      note == "That includes {dollars(rise)} for improvements.\n"
-    }
-  }
 }
 
 fn itemize(bill: Bill, area: TaxArea) -> Text {
@@ -218,14 +172,6 @@ pub proof fn rounding_is_to_blame(property: Property, area: TaxArea, proposal: P
       and shared_taxable(today_in(comparison)) is some(taxable) {
     passing_keeps_total(property, area, proposal, today_in(comparison), taxable)
     failing_keeps_total(property, area, proposal, today_in(comparison), taxable)
-  }
-}
-
-spec fn today_in(comparison: Comparison) -> Bill {
-  if comparison.replacement is some(replacement) {
-    replacement.today
-  } else {
-    comparison.without_proposal
   }
 }
 

@@ -1,7 +1,5 @@
 import levy_bill { District, Exemption, Target }
-import ./report_helpers {
-  comparison_on, first_section, last_section, read_units, report_for, report_on,
-}
+import ./report_helpers { comparison_on, last_section, read_units, report_for, report_on }
 import ../model { Outcome, World }
 import ../samples { crowded_town, expiring, house, limited, ongoing, outside, town }
 
@@ -88,73 +86,6 @@ test "limits that the area doesn't have aren't mentioned" {
   report = report_for(house(), TaxArea { districts: town().districts }, limited("Technology", 3))
   expect report.contains("Assessed at $300,000.00\n")
   expect not report.contains("ceiling")
-}
-
-test "the cap isn't credited for a value that fell" {
-  report = report_for(Property { ..house(), market_value: 150_000 }, town(), outside("New gym", 1))
-  expect report.starts_with("Market value $150,000.00\nAssessed at $150,000.00\n")
-}
-
-test "improvements are reported under the assessment, for a new levy or a renewal" {
-  property = Property { ..house(), improvements: 40_000 }
-  report = each(
-    report_for(property, town(), limited("Technology", 3)),
-    report_for(property, town(), limited("Operating", 6), [expiring("Operating")]),
-  )
-
-  expect first_section(report) == [
-    "Market value $300,000.00",
-    "Assessed at $246,000.00, held down by the 3% assessment cap",
-    "That includes $40,000.00 for improvements.",
-  ]
-}
-
-test "whatever improvements are entered are reported whole, once, under the assessment" (
-  drawn: World,
-) {
-  world = drawn.with_each_assessment().with_each_value()
-  built = dollars(Usd.units(world.built else 0))
-  expected: List<Text> = if built == "$0.00" {
-    []
-  } else if world.assessed() == world.value {
-    ["That's the full market value, which should include {built} for improvements."]
-  } else {
-    ["That includes {built} for improvements."]
-  }
-
-  report = report_on(world)
-  expect first_section(report)[2..] == expected
-  expect report.count("improvements") == expected.size
-}
-
-test "what an assessment is said to include is just what it would lose without improvements" (
-  drawn: World,
-) {
-  world = drawn.with_each_assessment().with_each_value()
-  report = report_on(world)
-  said = report.cut_text("That includes ").1 else return
-  included = read_units(said.cut(' ').0, 2)
-
-  // The work may have added nothing to the market value, or all that it's worth.
-  built: Int = world.built else 0
-  plain = World { ..world, built: none, value: each(world.value, max(world.value - built, 0)) }
-  expect included == world.assessed() - plain.assessed()
-}
-
-test "any cap that holds an assessment down reads back as it was entered" (drawn: World) {
-  world = drawn.with_each_assessment().with_each_value()
-  report = report_on(world)
-  line = first_section(report)[1]
-  start = "Assessed at {dollars(Usd.units(world.assessed()))}"
-  if world.assessed() == world.value {
-    expect line == start
-    return
-  }
-
-  percent = line.trim_prefix("{start}, held down by the ").cut('%').0
-  expect line == "{start}, held down by the {percent}% assessment cap"
-  expect world.cap is some(cap) and read_units(percent, 4) == Int(cap)
-  expect not (percent.contains(".") and percent.bytes.last() is some('0' | '.'))
 }
 
 test "a renewal is compared with today's rates" {
