@@ -1,13 +1,9 @@
-// Writes a comparison for a resident to read.
-import levy_bill { Bill, Comparison, Line, Property, Proposal, Replaced, Replacement, TaxArea, Usd }
+// Words a comparison for a resident to read, and puts the report's sections in order.
+import levy_bill { Bill, Comparison, Line, Property, Proposal, Replacement, TaxArea, Usd }
 import ./figures { dollars, mills, signed_dollars }
 import ./opening { opening_lines }
+import ./rounding_blame { failing_is_only_rounding, passing_is_only_rounding }
 import ./tables { Row, lay_out, printable_line }
-import ../proposals { today_in }
-import ../rounding {
-  all_tax_the_same, are_equal_unrounded, end_under_ceiling, failing_keeps_total,
-  passing_keeps_total,
-}
 
 const rounding_note = "The ceiling is already full, so that change comes only from rounding.\n"
 
@@ -116,71 +112,4 @@ fn against_today(change: Usd) -> Text {
   if change == 0 { return "the same as at today's rates" }
   direction = if change > 0 { "more" } else { "less" }
   "{dollars(change)} {direction} than at today's rates"
-}
-
-fn passing_is_only_rounding(area: TaxArea, proposal: Proposal, today: Bill, passed: Bill) -> Bool {
-  proposal.levy.is_under_ceiling
-    and are_under_ceiling(area, proposal.district, proposal.replaces)
-    and differ_under_full_ceiling(area, today, passed)
-}
-
-fn failing_is_only_rounding(area: TaxArea, proposal: Proposal, today: Bill, failed: Bill) -> Bool {
-  expiring = proposal.replaces.filter(replaced => replaced.expires)
-  are_under_ceiling(area, proposal.district, expiring)
-    and differ_under_full_ceiling(area, today, failed)
-}
-
-fn are_under_ceiling(area: TaxArea, home: Str, ended: [Replaced]) -> Bool {
-  claim result == end_under_ceiling(area, home, ended)
-
-  names = Set.of(ended.map(replaced => replaced.levy))
-  area.districts.all(district => {
-    district.name != home
-      or district.levies.all(levy => levy.is_under_ceiling or not names.has(levy.name))
-  })
-}
-
-// If the levies under a full ceiling all tax the same value, any others only divide the same total
-// another way. If their values differ, mills move from one value to another, and that's real.
-fn differ_under_full_ceiling(area: TaxArea, today: Bill, later: Bill) -> Bool {
-  limit = area.rate_ceiling else return false
-  today.total != later.total
-    and today.requested_rate >= limit
-    and later.requested_rate >= limit
-    and shared_taxable(today) is some(taxable)
-    and shared_taxable(later) == taxable
-}
-
-// Rounding is blamed only when, with no rates or taxes rounded, the two bills would be equal.
-pub proof fn rounding_is_to_blame(property: Property, area: TaxArea, proposal: Proposal) {
-  claim if levy_bill.compare(property, area, proposal) returns comparison
-      and passing_is_only_rounding(area, proposal, today_in(comparison), comparison.with_proposal) {
-    are_equal_unrounded(today_in(comparison), comparison.with_proposal, area.rate_ceiling)
-  }
-
-  claim if levy_bill.compare(property, area, proposal) returns comparison
-      and failing_is_only_rounding(
-        area,
-        proposal,
-        today_in(comparison),
-        comparison.without_proposal,
-      ) {
-    are_equal_unrounded(today_in(comparison), comparison.without_proposal, area.rate_ceiling)
-  }
-
-  if levy_bill.compare(property, area, proposal) returns comparison
-      and shared_taxable(today_in(comparison)) is some(taxable) {
-    passing_keeps_total(property, area, proposal, today_in(comparison), taxable)
-    failing_keeps_total(property, area, proposal, today_in(comparison), taxable)
-  }
-}
-
-// Returns the taxable value of the levies under the ceiling, if they all have the same one.
-fn shared_taxable(bill: Bill) -> Usd? {
-  claim if result is some(taxable) { all_tax_the_same(bill.districts, taxable) }
-
-  lines = bill.districts.flat_map(district => district.lines)
-  limited = lines.filter(line => line.levy.is_under_ceiling)
-  first = try limited.first()
-  if limited.all(line => line.taxable == first.taxable) { first.taxable } else { none }
 }

@@ -4,6 +4,8 @@ import ./report { render }
 import ../model { World }
 import ../samples { for_schools }
 
+pub const rounding_line = "The ceiling is already full, so that change comes only from rounding."
+
 pub fn report_for(
   property: Property,
   area: TaxArea,
