@@ -7,33 +7,32 @@ import ./tables { Row, lay_out, printable_line }
 
 const rounding_note = "The ceiling is already full, so that change comes only from rounding.\n"
 
+// The titles of the sections that every report has.
+table Titles  | without_proposal: Str  | with_proposal: Str  | changes: Str {
+  new_levy    | "Without the proposal" | "With the proposal" | "Change by district"
+  replacement | "If it fails"          | "If it passes"      | "Passing instead of failing, by district"
+}
+
 pub fn render(
   property: Property,
   area: TaxArea,
   proposal: Proposal,
   comparison: Comparison,
 ) -> Text {
-  if comparison.replacement is some(replacement) {
-    return [
-      opening_lines(property, area, replacement.today),
-      "At today's rates\n" + itemize(replacement.today, area),
-      "If it fails\n" + itemize(comparison.without_proposal, area),
-      "If it passes\n" + itemize(comparison.with_proposal, area),
-      "Passing instead of failing, by district\n" + changes(comparison),
-      outcomes(area, proposal, comparison, replacement),
-    ].join("\n")
-  }
+  replacement = comparison.replacement
+  today = replacement?.today else comparison.without_proposal
+  titles: Titles = if replacement is none { :new_levy } else { :replacement }
 
-  [
-    opening_lines(property, area, comparison.without_proposal),
-    "Without the proposal\n" + itemize(comparison.without_proposal, area),
-    "With the proposal\n" + itemize(comparison.with_proposal, area),
-    "Change by district\n" + changes(comparison),
-    conclusion(area, proposal, comparison),
-  ].join("\n")
+  var sections: List<Text> = [opening_lines(property, area, today)]
+  if replacement is not none { sections.push(bill_section("At today's rates", today, area)) }
+  sections.push(bill_section(titles.without_proposal, comparison.without_proposal, area))
+  sections.push(bill_section(titles.with_proposal, comparison.with_proposal, area))
+  sections.push(changes_section(titles.changes, comparison))
+  sections.push(ending(area, proposal, comparison))
+  sections.join("\n")
 }
 
-fn itemize(bill: Bill, area: TaxArea) -> Text {
+fn bill_section(title: Str, bill: Bill, area: TaxArea) -> Text {
   var rows: List<Row> = [Row("District and levy", ["Taxable", "Mills", "Tax"])]
   for district in bill.districts {
     rows.push(Row(district.name, [dollars(district.taxable), "", dollars(district.total)]))
@@ -41,7 +40,7 @@ fn itemize(bill: Bill, area: TaxArea) -> Text {
   }
 
   rows.push(Row("Total", ["", "", dollars(bill.total)]))
-  lay_out(rows, [:left, :right, :right, :right, :left]) + ceiling_note(bill, area)
+  "{title}\n" + lay_out(rows, [:left, :right, :right, :right, :left]) + ceiling_note(bill, area)
 }
 
 fn line_row(line: Line) -> Row {
@@ -58,13 +57,18 @@ fn ceiling_note(bill: Bill, area: TaxArea) -> Text {
   "Levies under the {mills(limit)}-mill ceiling ask for {mills(bill.requested_rate)} mills.\n"
 }
 
-fn changes(comparison: Comparison) -> Text {
+fn changes_section(title: Str, comparison: Comparison) -> Text {
   var rows = comparison.changes.map(change => Row(change.district, [signed_dollars(change.amount)]))
   rows.push(Row("Total", [signed_dollars(comparison.cost)]))
-  lay_out(rows, [:left, :right])
+  "{title}\n" + lay_out(rows, [:left, :right])
 }
 
-fn conclusion(area: TaxArea, proposal: Proposal, comparison: Comparison) -> Text {
+fn ending(area: TaxArea, proposal: Proposal, comparison: Comparison) -> Text {
+  replacement = comparison.replacement else return new_levy_ending(area, proposal, comparison)
+  replacement_ending(area, proposal, comparison, replacement)
+}
+
+fn new_levy_ending(area: TaxArea, proposal: Proposal, comparison: Comparison) -> Text {
   cost = comparison.cost
   var verdict: Text = if cost > 0 {
     "The proposal would add {dollars(cost)} to this year's bill.\n"
@@ -85,7 +89,7 @@ fn conclusion(area: TaxArea, proposal: Proposal, comparison: Comparison) -> Text
     + "Its own tax is {dollars(comparison.proposed_tax)}, but the ceiling reduces other levies to make room for it.\n"
 }
 
-fn outcomes(
+fn replacement_ending(
   area: TaxArea,
   proposal: Proposal,
   comparison: Comparison,
