@@ -9,7 +9,6 @@ import ./src/bills
 import ./src/exemptions
 import ./src/names
 import ./src/proposals
-import ./src/replacements
 import ./src/units
 
 // The question.
@@ -21,7 +20,7 @@ pub type TaxArea = areas.TaxArea
 pub type District = areas.District
 pub type Levy = areas.Levy
 pub type Proposal = proposals.Proposal
-pub type Replaced = replacements.Replaced
+pub type Replaced = proposals.Replaced
 
 // The answer.
 pub type Comparison = proposals.Comparison

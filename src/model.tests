@@ -2,8 +2,7 @@
 import ./areas { District, Levy, TaxArea }
 import ./bills { Bill, Property }
 import ./exemptions { Exemption, Target }
-import ./proposals { Proposal }
-import ./replacements { Replaced }
+import ./proposals { Proposal, Replaced }
 import ./units { Mills, Percent, Usd }
 
 // With only three districts, levies and exemptions often meet.

@@ -3,7 +3,8 @@
 import unicode { name_key }
 import ./areas { District, Levy }
 import ./exemptions { Exemption, Target }
-import ./replacements { Replaced, is_among }
+import ./proposals { Replaced }
+import ./replacements { is_among }
 
 pub type NameError =
   | repeated_district(Text)

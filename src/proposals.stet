@@ -7,21 +7,26 @@ import json { Json }
 import ./areas { District, Levy, TaxArea }
 import ./bills {
   Basis, Bill, DistrictBill, Line, Property, all_rate_units, basis_of, is_bill_for,
-  is_district_bill_for, is_improved, is_line_for, is_too_large, tax_cents,
+  is_district_bill_for, is_improved, is_too_large, tax_cents,
 }
-import ./ceiling { requested_by, requested_units }
 import ./exemptions { Exemption, Target, is_covered, relief_cents, taxable_cents }
 import ./names {
   NameError, are_distinct_exemptions, are_distinct_levies, are_listed_once, can_replace,
   has_district, has_no_repeats, has_target, is_same_name,
 }
 import ./replacements {
-  Replaced, carry, carry_exemptions, is_among, is_carried, is_changed, staying, without_levies,
+  are_after_passing, area_if_fails, area_if_passes, covers_new_levy, ending_again, expiring_in,
+  is_among, is_changed, is_lost, is_replaced, keeps_taxable, lost_exemptions, lost_names,
+  property_if_passes, rates_change, staying, taxable_is_kept,
 }
 import ./units { Amount, Usd }
 
 // A new levy for one of the area's districts, which may take the place of some of that district's.
 pub data Proposal is Json { district: Text, levy: Levy, replaces: List<Replaced> = [] }
+
+// One of the proposing district's levies. It ends if the proposal passes, and one that `expires`
+// ends either way. That has no default, since a wrong guess would change the cost by its whole tax.
+pub data Replaced { levy: Text, expires: Bool }
 
 pub data Comparison is Json {
   without_proposal: Bill,  // if it fails
@@ -249,59 +254,12 @@ fn replacement_for(
   }
 }
 
-// Returns the names of the exemptions that name a replaced levy, and don't cover the new one.
-fn lost_exemptions(property: Property, proposal: Proposal) -> List<Text> {
-  claim result == lost_names(property.exemptions, proposal)
+internal fn Proposal.target(self) -> Target { Target { district: @district, levy: @levy.name } }
 
-  replaced = proposal.replaced_targets()
-  var lost = List<Text>()
-  for at, exemption in property.exemptions {
-    invariant lost == lost_names(property.exemptions[..at], proposal)
-
-    carried = carry(exemption, replaced, proposal.target())
-    proof exemption_is_carried(carried, exemption, proposal, replaced)
-    if replaced.any(target => exemption.covers.has(target))
-        and not carried.applies_to(proposal.district, proposal.levy.name) {
-      lost.push(exemption.name)
-    }
-  }
-
-  lost
-}
-
-fn Proposal.target(self) -> Target { Target { district: @district, levy: @levy.name } }
-
-fn Proposal.replaced_targets(self) -> List<Target> {
+internal fn Proposal.replaced_targets(self) -> List<Target> {
   claim are_replaced_targets(result, self)
 
   @replaces.map(replaced => Target { district: @district, levy: replaced.levy })
-}
-
-internal fn area_if_fails(area: TaxArea, home: Int, proposal: Proposal) -> TaxArea {
-  require 0 <= home < area.districts.size
-  claim is_changed(result, area, home, expiring_in(proposal), [])
-  claim if proposal.replaces.is_empty() { result == area }
-
-  without_levies(area, home, proposal.replaces.filter(replaced => replaced.expires))
-}
-
-internal fn area_if_passes(area: TaxArea, home: Int, proposal: Proposal) -> TaxArea {
-  require 0 <= home < area.districts.size
-  claim is_changed(result, area, home, proposal.replaces, [proposal.levy])
-
-  var passed = without_levies(area, home, proposal.replaces)
-  passed.districts[home].levies.push(proposal.levy)
-  passed
-}
-
-internal fn property_if_passes(property: Property, proposal: Proposal) -> Property {
-  claim result.market_value == property.market_value
-  claim result.last_assessment == property.last_assessment
-  claim result.improvements == property.improvements
-  claim are_after_passing(result.exemptions, property.exemptions, proposal)
-  claim if proposal.replaces.is_empty() { result == property }
-
-  carry_exemptions(property, proposal.replaced_targets(), proposal.target())
 }
 
 fn changes_between(before: Bill, after: Bill) -> List<Change> {
@@ -355,64 +313,18 @@ spec fn has_new_name(proposal: Proposal, levies: [Levy]) -> Bool {
   }
 }
 
-spec fn target_of(proposal: Proposal) -> Target {
+internal spec fn target_of(proposal: Proposal) -> Target {
   Target { district: proposal.district, levy: proposal.levy.name }
 }
 
-spec fn are_replaced_targets(targets: [Target], proposal: Proposal) -> Bool {
+internal spec fn are_replaced_targets(targets: [Target], proposal: Proposal) -> Bool {
   targets.size == proposal.replaces.size and every i, replaced in proposal.replaces {
     targets[i] == Target { district: proposal.district, levy: replaced.levy }
   }
 }
 
-pub spec fn expiring_in(proposal: Proposal) -> [Replaced] {
-  proposal.replaces.filter(replaced => replaced.expires)
-}
-
-spec fn is_replaced(district: Str, levy: Str, proposal: Proposal) -> Bool {
-  district == proposal.district and is_among(levy, proposal.replaces)
-}
-
 spec fn added_request(levy: Levy) -> Int {
   if levy.is_under_ceiling { levy.rate.units } else { 0 }
-}
-
-// The exemption names the whole district, the new levy, or every levy that's replaced.
-spec fn covers_new_levy(exemption: Exemption, proposal: Proposal) -> Bool {
-  exemption.covers.has(Target { district: proposal.district })
-    or exemption.covers.has(target_of(proposal))
-    or (proposal.replaces.size > 0 and every replaced in proposal.replaces {
-      exemption.covers.has(Target { district: proposal.district, levy: replaced.levy })
-    })
-}
-
-spec fn is_lost(exemption: Exemption, proposal: Proposal) -> Bool {
-  not covers_new_levy(exemption, proposal) and any replaced in proposal.replaces {
-    exemption.covers.has(Target { district: proposal.district, levy: replaced.levy })
-  }
-}
-
-spec fn lost_names(exemptions: [Exemption], proposal: Proposal) -> [Text] {
-  exemptions.filter(exemption => is_lost(exemption, proposal)).map(exemption => exemption.name)
-}
-
-// These are the same exemptions, and differ only in whether they cover the new levy.
-internal spec fn are_after_passing(
-  carried: [Exemption],
-  exemptions: [Exemption],
-  proposal: Proposal,
-) -> Bool {
-  carried.size == exemptions.size
-    and every i, exemption in exemptions { is_after_passing(carried[i], exemption, proposal) }
-}
-
-spec fn is_after_passing(carried: Exemption, exemption: Exemption, proposal: Proposal) -> Bool {
-  carried.name == exemption.name
-    and carried.takes_off == exemption.takes_off
-    and (carried.covers == exemption.covers
-      or carried.covers == exemption.covers + [target_of(proposal)])
-    and is_covered(carried, proposal.district, proposal.levy.name)
-      == covers_new_levy(exemption, proposal)
 }
 
 spec fn are_changes(changes: [Change], before: Bill, after: Bill) -> Bool {

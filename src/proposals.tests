@@ -1,27 +1,25 @@
 import ./exemptions { Exemption, Target }
-import ./samples { crowded_town, expiring, for_schools, house, limited, ongoing, outside, town }
+import ./samples { amounts, expiring, for_schools, house, limited, ongoing, outside, town }
 import ./units { TooLarge }
-
-fn Comparison.amounts(self) -> List<Usd> { @changes.map(change => change.amount) }
 
 test "a levy that fits under the ceiling costs its own tax" {
   comparison = compare(house(), town(), for_schools(limited("Technology", 0.5)))
   expect comparison.without_proposal.total == 2_006.50
   expect comparison.with_proposal.total == 2_109.50
-  expect comparison.amounts() == [0, 0, 103]
+  expect amounts(comparison.changes) == [0, 0, 103]
   expect comparison.proposed_tax == 103 and comparison.cost == 103
 }
 
 test "a levy outside the ceiling costs its own tax, however large" {
   comparison = compare(house(), town(), for_schools(outside("New gym", 3)))
-  expect comparison.amounts() == [0, 0, 618]
+  expect amounts(comparison.changes) == [0, 0, 618]
   expect comparison.proposed_tax == 618 and comparison.cost == 618
 }
 
 test "a levy that passes the ceiling takes from the other districts" {
   comparison = compare(house(), town(), for_schools(limited("Technology", 3)))
   expect comparison.changes.map(change => change.district) == ["County", "Fire", "Schools"]
-  expect comparison.amounts() == [-108, -61.80, 314.40]
+  expect amounts(comparison.changes) == [-108, -61.80, 314.40]
   expect comparison.proposed_tax == 494.40 and comparison.cost == 144.60
 }
 
@@ -43,7 +41,7 @@ test "under a full ceiling, rounding alone can lower a bill" {
 
 test "a district's exemption covers its proposal too" {
   proposal = Proposal { district: "County", levy: outside("Library", 1) }
-  expect compare(house(), town(), proposal).amounts() == [180, 0, 0]
+  expect amounts(compare(house(), town(), proposal).changes) == [180, 0, 0]
 }
 
 test "an increase is exempt only if the old levy's exemption names it too" {
@@ -81,57 +79,6 @@ test "a question is refused if just one of its bills is too large to hold" {
   expect compare(most, area, for_schools(outside("New gym", 1))).with_proposal.total
     == most.market_value - 0.01  // Both taxes are rounded down.
   expect compare(most, area, for_schools(outside("New gym", 1.000001))) fails TooLarge {}
-}
-
-test "an expiring levy ends whether its renewal passes or fails" {
-  renewal = for_schools(limited("Operating", 6), [expiring("Operating")])
-  comparison = compare(house(), town(), renewal)
-  expect comparison.without_proposal.total == 1_106.50
-  expect comparison.with_proposal.total == 2_094.63
-  expect comparison.with_proposal.districts[2].lines is [bond, renewed]
-    and bond.levy.name == "Bond"
-    and renewed
-      == Line { levy: renewal.levy, taxable: 180_000, billed_rate: 5.714285, tax: 1_028.57 }
-  expect comparison.amounts() == [-25.72, -14.72, 1_028.57]
-  expect comparison.cost == 988.13
-  expect comparison.replacement == Replacement {
-    today: bills.calculate(house(), town()),
-    if_passes: 88.13,
-    if_fails: -900,
-    lost_exemptions: [],
-  }
-}
-
-test "a levy that isn't expiring ends only if the proposal passes" {
-  increase = for_schools(limited("Operating", 6), [ongoing("Operating")])
-  comparison = compare(house(), town(), increase)
-  expect comparison.without_proposal.total == 2_006.50
-  expect comparison.with_proposal.total == 2_094.63
-  expect comparison.amounts() == [-25.72, -14.72, 128.57]
-  expect comparison.cost == 88.13
-  expect comparison.replacement?.if_passes == 88.13 and comparison.replacement?.if_fails == 0
-}
-
-test "freeing room under the ceiling raises other levies" {
-  proposal = for_schools(outside("Operating", 5), [ongoing("Operating")])
-  comparison = compare(Property { market_value: 300_000 }, crowded_town(), proposal)
-  expect comparison.replacement?.today == comparison.without_proposal
-  expect comparison.without_proposal.total == 2_999.97
-  expect comparison.with_proposal.total == 4_500
-  expect comparison.amounts() == [1_000.02, 500.01]
-  expect comparison.proposed_tax == 1_500 and comparison.cost == 1_500.03
-}
-
-test "another district's levy of the same name doesn't end" {
-  proposal = Proposal {
-    district: "Fire",
-    levy: limited("Engines", 1),
-    replaces: [expiring("General")],
-  }
-
-  comparison = compare(house(), town(), proposal)
-  expect comparison.without_proposal.districts.map(each => each.total) == [540, 0, 1_157.50]
-  expect comparison.amounts() == [0, 206, 0]
 }
 
 test "a replaced levy has to be the district's own, spelled as it's listed" {

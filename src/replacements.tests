@@ -1,6 +1,8 @@
 import ./bills { Line }
-import ./proposals { Comparison, Proposal, compare }
-import ./samples { expiring, for_schools, house, limited, ongoing, town }
+import ./proposals { Comparison, Replacement, compare }
+import ./samples {
+  amounts, crowded_town, expiring, for_schools, house, limited, ongoing, outside, town,
+}
 
 fn combined() -> Proposal {
   for_schools(limited("Combined", 5.5), [expiring("Operating"), ongoing("Bond")])
@@ -20,6 +22,61 @@ fn new_line(comparison: Comparison) -> Line {
 fn lost(comparison: Comparison) -> List<Text> {
   comparison.replacement?.lost_exemptions else panic("a levy is replaced")
 }
+
+// Which levies end.
+
+test "an expiring levy ends whether its renewal passes or fails" {
+  renewal = for_schools(limited("Operating", 6), [expiring("Operating")])
+  comparison = compare(house(), town(), renewal)
+  expect comparison.without_proposal.total == 1_106.50
+  expect comparison.with_proposal.total == 2_094.63
+  expect comparison.with_proposal.districts[2].lines is [bond, renewed]
+    and bond.levy.name == "Bond"
+    and renewed
+      == Line { levy: renewal.levy, taxable: 180_000, billed_rate: 5.714285, tax: 1_028.57 }
+  expect amounts(comparison.changes) == [-25.72, -14.72, 1_028.57]
+  expect comparison.cost == 988.13
+  expect comparison.replacement == Replacement {
+    today: bills.calculate(house(), town()),
+    if_passes: 88.13,
+    if_fails: -900,
+    lost_exemptions: [],
+  }
+}
+
+test "a levy that isn't expiring ends only if the proposal passes" {
+  increase = for_schools(limited("Operating", 6), [ongoing("Operating")])
+  comparison = compare(house(), town(), increase)
+  expect comparison.without_proposal.total == 2_006.50
+  expect comparison.with_proposal.total == 2_094.63
+  expect amounts(comparison.changes) == [-25.72, -14.72, 128.57]
+  expect comparison.cost == 88.13
+  expect comparison.replacement?.if_passes == 88.13 and comparison.replacement?.if_fails == 0
+}
+
+test "freeing room under the ceiling raises other levies" {
+  proposal = for_schools(outside("Operating", 5), [ongoing("Operating")])
+  comparison = compare(Property { market_value: 300_000 }, crowded_town(), proposal)
+  expect comparison.replacement?.today == comparison.without_proposal
+  expect comparison.without_proposal.total == 2_999.97
+  expect comparison.with_proposal.total == 4_500
+  expect amounts(comparison.changes) == [1_000.02, 500.01]
+  expect comparison.proposed_tax == 1_500 and comparison.cost == 1_500.03
+}
+
+test "another district's levy of the same name doesn't end" {
+  proposal = Proposal {
+    district: "Fire",
+    levy: limited("Engines", 1),
+    replaces: [expiring("General")],
+  }
+
+  comparison = compare(house(), town(), proposal)
+  expect comparison.without_proposal.districts.map(each => each.total) == [540, 0, 1_157.50]
+  expect amounts(comparison.changes) == [0, 206, 0]
+}
+
+// Which exemptions carry over.
 
 test "an exemption follows a levy that's renewed under another name" {
   renewal = for_schools(limited("Operating 2027", 5), [expiring("Operating")])

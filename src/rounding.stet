@@ -7,11 +7,11 @@ import ./bills {
 }
 import ./ceiling { requested_by, requested_units }
 import ./exemptions { taxable_cents }
-import ./proposals {
-  Proposal, area_if_fails, area_if_passes, compare, expiring_in, keeps_taxable, others_keep_taxable,
-  property_if_passes,
+import ./proposals { Proposal, Replaced, compare, others_keep_taxable }
+import ./replacements {
+  area_if_fails, area_if_passes, expiring_in, is_among, is_changed, keeps_taxable,
+  property_if_passes, staying,
 }
-import ./replacements { Replaced, is_among, is_changed, staying }
 import ./units { Rate, Usd }
 
 // If passing only ends and begins levies under a ceiling that stays full, where every levy has the

@@ -1,10 +1,9 @@
-// A house and its districts, for other tests to share.
+// A house, its districts and some small helpers, for other tests to share.
 import ./areas { District, Levy, TaxArea }
 import ./bills { Property }
 import ./exemptions { Exemption, Target }
-import ./proposals { Proposal }
-import ./replacements { Replaced }
-import ./units { Rate }
+import ./proposals { Change, Proposal, Replaced }
+import ./units { Rate, Usd }
 
 pub fn limited(name: Str, rate: Rate) -> Levy { Levy { name, rate, is_under_ceiling: true } }
 pub fn outside(name: Str, rate: Rate) -> Levy { Levy { name, rate, is_under_ceiling: false } }
@@ -14,6 +13,8 @@ pub fn ongoing(levy: Str) -> Replaced { Replaced { levy, expires: false } }
 pub fn for_schools(take levy: Levy, take replaces: List<Replaced> = []) -> Proposal {
   Proposal { district: "Schools", levy, replaces }
 }
+
+pub fn amounts(changes: [Change]) -> List<Usd> { changes.map(change => change.amount) }
 
 // In `town`, this is assessed at $206,000.
 pub fn house() -> Property {

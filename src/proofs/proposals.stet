@@ -41,17 +41,6 @@ proof fn distinct_levies_stay_so(levies: [Levy], ended: [Replaced]) {
   if levies.size > 0 { distinct_levies_stay_so(levies[..levies.size - 1], ended) }
 }
 
-proof fn exemption_is_carried(
-  carried: Exemption,
-  exemption: Exemption,
-  proposal: Proposal,
-  replaced: [Target],
-) {
-  require are_replaced_targets(replaced, proposal)
-  require is_carried(carried, exemption, replaced, target_of(proposal))
-  claim is_after_passing(carried, exemption, proposal)
-}
-
 proof fn new_levy_is_relieved(
   assessed: Amount,
   carried: [Exemption],
@@ -61,15 +50,6 @@ proof fn new_levy_is_relieved(
   require are_after_passing(carried, exemptions, proposal)
   claim taxable_cents(assessed, carried, proposal.district, proposal.levy.name)
     == new_taxable_cents(assessed, exemptions, proposal)
-}
-
-// Carrying exemptions over changes no taxable value but the new levy's.
-proof fn taxable_is_kept(was: Basis, now: Basis, proposal: Proposal, district: Str, levy: Str) {
-  require now.assessed == was.assessed, are_after_passing(now.exemptions, was.exemptions, proposal)
-  claim if district != proposal.district or levy != proposal.levy.name {
-    taxable_cents(now.assessed, now.exemptions, district, levy)
-      == taxable_cents(was.assessed, was.exemptions, district, levy)
-  }
 }
 
 internal proof fn others_keep_taxable(
@@ -90,34 +70,6 @@ internal proof fn others_keep_taxable(
   } by {
     taxable_is_kept(was, now, proposal, district.name, levy.name)
   }
-}
-
-proof fn rates_change(
-  area: TaxArea,
-  changed: TaxArea,
-  home: Int,
-  ended: [Replaced],
-  begun: [Levy],
-) {
-  require 0 <= home < area.districts.size, is_changed(changed, area, home, ended, begun)
-  claim requested_units(changed.districts)
-    == requested_units(area.districts)
-      - requested_by(area.districts[home].levies)
-      + requested_by(staying(area.districts[home].levies, ended))
-      + requested_by(begun)
-  claim all_rate_units(changed.districts)
-    <= all_rate_units(area.districts) + begun.sum(levy => levy.rate.units)
-
-  one_district_changes(area.districts, changed.districts, home)
-}
-
-proof fn one_district_changes(before: [District], after: [District], home: Int) {
-  require 0 <= home < before.size, before.size == after.size
-  require every i, district in before { i == home or after[i] == district }
-  claim requested_units(after) - requested_by(after[home].levies)
-    == requested_units(before) - requested_by(before[home].levies)
-  claim all_rate_units(after) - after[home].levies.sum(levy => levy.rate.units)
-    == all_rate_units(before) - before[home].levies.sum(levy => levy.rate.units)
 }
 
 // `before` is the bill once only some of the replaced levies have `ended`.
@@ -171,13 +123,6 @@ proof fn proposal_spares_others(
   }
 }
 
-proof fn ending_again(levies: [Levy], first: [Replaced], all: [Replaced]) {
-  require every replaced in first { all.has(replaced) }
-  claim staying(staying(levies, first), all) == staying(levies, all)
-
-  if levies.size > 0 { ending_again(levies[..levies.size - 1], first, all) }
-}
-
 proof fn district_is_spared(
   before: DistrictBill,
   after: DistrictBill,
@@ -226,11 +171,6 @@ proof fn district_is_spared(
     ended: [Replaced] = if district.name == proposal.district { proposal.replaces } else { [] }
     taxes_fall(district.name, district.levies, ended, was, now)
   }
-}
-
-internal spec fn keeps_taxable(district: Str, levy: Levy, was: Basis, now: Basis) -> Bool {
-  taxable_cents(now.assessed, now.exemptions, district, levy.name)
-    == taxable_cents(was.assessed, was.exemptions, district, levy.name)
 }
 
 spec fn is_spared(district: Str, levy: Levy, was: Basis, now: Basis) -> Bool {
