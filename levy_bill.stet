@@ -6,6 +6,7 @@ must not panic
 
 import ./src/areas
 import ./src/bills
+import ./src/comparisons
 import ./src/exemptions
 import ./src/names
 import ./src/proposals
@@ -23,9 +24,9 @@ pub type Proposal = proposals.Proposal
 pub type Replaced = proposals.Replaced
 
 // The answer.
-pub type Comparison = proposals.Comparison
-pub type Change = proposals.Change
-pub type Replacement = proposals.Replacement
+pub type Comparison = comparisons.Comparison
+pub type Change = comparisons.Change
+pub type Replacement = comparisons.Replacement
 pub type Bill = bills.Bill
 pub type DistrictBill = bills.DistrictBill
 pub type Line = bills.Line
@@ -47,10 +48,10 @@ pub type Share = units.Share
 // exemption may name the proposed levy, or one that it replaces.
 pub fn compare(property: Property, area: TaxArea, proposal: Proposal) -> Comparison
     fails NameError | TooLarge {
-  claim same as proposals.compare
+  claim same as comparisons.compare
   claim terminates
 
-  proposals.compare(property, area, proposal)
+  comparisons.compare(property, area, proposal)
 }
 
 // Returns a single bill, after the same check on names as `compare` makes.

@@ -1,6 +1,7 @@
 // Compares the library with a plain model of the spec, which uses whole numbers and flat lists.
 import ./areas { District, Levy, TaxArea }
 import ./bills { Bill, Property }
+import ./comparisons { compare }
 import ./exemptions { Exemption, Target }
 import ./proposals { Proposal, Replaced }
 import ./units { Mills, Percent, Usd }
@@ -260,7 +261,7 @@ fn cents_owed(bill: Bill) -> List<Int> { bill.districts.map(district => district
 
 test "both bills match the model" (drawn: World) {
   world = each(drawn, drawn.replacing_nothing())
-  comparison = proposals.compare(world.property(), world.area(), world.proposal())
+  comparison = compare(world.property(), world.area(), world.proposal())
   before = world.owed(:failed)
   after = world.owed(:passed)
   expect cents_owed(comparison.without_proposal) == before
@@ -269,7 +270,7 @@ test "both bills match the model" (drawn: World) {
 }
 
 test "a replacement's figures and lost exemptions match the model" (world: World) {
-  comparison = proposals.compare(world.property(), world.area(), world.proposal())
+  comparison = compare(world.property(), world.area(), world.proposal())
   expect (comparison.replacement is not none) == world.is_replacing()
   if comparison.replacement is some(replacement) {
     today = world.owed(:today)
@@ -282,7 +283,7 @@ test "a replacement's figures and lost exemptions match the model" (world: World
 
 test "every bill has the model's assessment" (drawn: World) {
   world = drawn.with_each_assessment()
-  comparison = proposals.compare(world.property(), world.area(), world.proposal())
+  comparison = compare(world.property(), world.area(), world.proposal())
   expect comparison.without_proposal.assessed.units == world.assessed()
   expect comparison.with_proposal.assessed.units == world.assessed()
   expect cents_owed(comparison.with_proposal) == world.owed(:passed)
@@ -303,19 +304,19 @@ test "any one exemption that covers nothing is refused by name" (world: World) {
   for at in 0..world.exemptions.size {
     var property = world.property()
     property.exemptions[at].covers = []
-    expect proposals.compare(property, area, proposal) fails :exemption_covers_nothing("{at}")
+    expect compare(property, area, proposal) fails :exemption_covers_nothing("{at}")
   }
 }
 
 test "the order of districts, levies and exemptions changes no amount" (world: World) {
   var property = world.property(), area = world.area(), proposal = world.proposal()
-  forward = proposals.compare(property, area, proposal)
+  forward = compare(property, area, proposal)
   proposal.replaces.reverse()
   property.exemptions.reverse()
   area.districts.reverse()
   for edit district in area.districts { district.levies.reverse() }
 
-  backward = proposals.compare(property, area, proposal)
+  backward = compare(property, area, proposal)
   expect cents_owed(backward.with_proposal) == cents_owed(forward.with_proposal).reversed()
   expect backward.changes == forward.changes.reversed()
 }

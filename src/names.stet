@@ -1,10 +1,12 @@
 // Refuses names that would make a bill wrong without anyone noticing. What's listed twice would be
 // counted twice, and an exemption with a misspelled target, or with none, would be lost.
+part proofs/names
+
 import unicode { name_key }
-import ./areas { District, Levy }
+import ./areas { District, Levy, TaxArea }
 import ./exemptions { Exemption, Target }
-import ./proposals { Replaced }
-import ./replacements { is_among }
+import ./proposals { Proposal, Replaced, are_replaced_targets, target_of }
+import ./replacements { is_among, is_changed, staying }
 
 pub type NameError =
   | repeated_district(Text)
@@ -134,6 +136,39 @@ pub spec fn are_valid(districts: [District], exemptions: [Exemption], replaced: 
         has_target(districts, target) or replaced.has(target)
       }
     }
+}
+
+// Nothing is listed twice, the proposal is a new levy of a known district that has the ones it
+// replaces, and each exemption covers something, but only what's there or what's proposed.
+internal spec fn has_valid_names(
+  districts: [District],
+  exemptions: [Exemption],
+  proposal: Proposal,
+) -> Bool {
+  has_no_repeats(districts)
+    and are_distinct_exemptions(exemptions)
+    and has_district(districts, proposal.district)
+    and fits_district(proposal, districts)
+    and every exemption in exemptions {
+      exemption.covers.size > 0 and every target in exemption.covers {
+        has_target(districts, target) or target == target_of(proposal)
+      }
+    }
+}
+
+internal spec fn fits_district(proposal: Proposal, districts: [District]) -> Bool {
+  every district in districts {
+    if district.name == proposal.district {
+      are_listed_once(district.levies, proposal.replaces)
+        and has_new_name(proposal, district.levies)
+    }
+  }
+}
+
+internal spec fn has_new_name(proposal: Proposal, levies: [Levy]) -> Bool {
+  every levy in levies {
+    is_among(levy.name, proposal.replaces) or not is_same_name(levy.name, proposal.levy.name)
+  }
 }
 
 pub spec fn can_replace(district: District, replaces: [Replaced]) -> Bool {

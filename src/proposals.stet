@@ -1,25 +1,7 @@
-// Shows what a proposed levy would add to a property's bill. `compare` is the library's main call.
-must not panic
-
-part renewals, proofs/proposals, proofs/renewals
-
+// What a district asks its voters for.
 import json { Json }
-import ./areas { District, Levy, TaxArea }
-import ./bills {
-  Basis, Bill, DistrictBill, Line, Property, all_rate_units, basis_of, is_bill_for,
-  is_district_bill_for, is_improved, is_too_large, tax_cents,
-}
-import ./exemptions { Exemption, Target, is_covered, relief_cents, taxable_cents }
-import ./names {
-  NameError, are_distinct_exemptions, are_distinct_levies, are_listed_once, can_replace,
-  has_district, has_no_repeats, has_target, is_same_name,
-}
-import ./replacements {
-  are_after_passing, area_if_fails, area_if_passes, covers_new_levy, ending_again, expiring_in,
-  is_among, is_changed, is_lost, is_replaced, keeps_taxable, lost_exemptions, lost_names,
-  property_if_passes, rates_change, staying, taxable_is_kept,
-}
-import ./units { Amount, Usd }
+import ./areas { Levy }
+import ./exemptions { Target }
 
 // A new levy for one of the area's districts, which may take the place of some of that district's.
 pub data Proposal is Json { district: Text, levy: Levy, replaces: List<Replaced> = [] }
@@ -28,289 +10,13 @@ pub data Proposal is Json { district: Text, levy: Levy, replaces: List<Replaced>
 // ends either way. That has no default, since a wrong guess would change the cost by its whole tax.
 pub data Replaced { levy: Text, expires: Bool }
 
-pub data Comparison is Json {
-  without_proposal: Bill,  // if it fails
-  with_proposal: Bill,  // if it passes
-  changes: List<Change>,  // one for each district, in the bills' order
-  proposed_tax: Amount,  // what the proposed levy itself charges
-  cost: Usd,  // differs from that if other levies change or end, and it can be negative
-  replacement: Replacement? = none,  // only if the proposal replaces a levy
-}
+// The new levy, as an exemption would name it.
+pub fn Proposal.target(self) -> Target { Target { district: @district, levy: @levy.name } }
 
-// How each outcome compares with what the owner pays now.
-pub data Replacement {
-  today: Bill,     // with the levies as they're listed
-  if_passes: Usd,  // that bill's total, less today's
-  if_fails: Usd,
-  lost_exemptions: List<Text>,  // their names, in the order given
-}
-
-pub data Change { district: Text, amount: Usd }
-
-// An exemption may name the proposed levy, or a replaced one. Fails with a NameError, or with
-// TooLarge.
-pub fn compare(property: Property, area: TaxArea, proposal: Proposal) -> Comparison {
-  claim if succeeds {
-    area.districts.find_where(district => district.name == proposal.district) is some(home)
-      and is_bill_for(result.without_proposal, property, area_if_fails(area, home, proposal))
-      and is_bill_for(
-        result.with_proposal,
-        property_if_passes(property, proposal),
-        area_if_passes(area, home, proposal),
-      )
-      and result.with_proposal.districts[home].lines.last() is some(line)
-      and line.levy == proposal.levy
-      and result.proposed_tax == line.tax
-  }
-
-  // Only a replacement is compared with today's rates. Otherwise failing changes nothing.
-  claim if succeeds {
-    if result.replacement is some(replacement) {
-      proposal.replaces.size > 0
-        and is_bill_for(replacement.today, property, area)
-        and replacement.if_passes == result.with_proposal.total - replacement.today.total
-        and replacement.if_fails == result.without_proposal.total - replacement.today.total
-        and replacement.lost_exemptions == lost_names(property.exemptions, proposal)
-    } else {
-      proposal.replaces.size == 0 and is_bill_for(result.without_proposal, property, area)
-    }
-  }
-
-  // The cost is the difference between the bills, and the districts' changes add up to it.
-  claim if succeeds {
-    result.cost == result.with_proposal.total - result.without_proposal.total
-  }
-
-  claim if succeeds {
-    are_changes(result.changes, result.without_proposal, result.with_proposal)
-  }
-
-  claim if succeeds {
-    result.cost.units == result.changes.sum(change => change.amount.units)
-  }
-
-  // Passing raises another levy's tax, or costs more than its own, only if it leaves less asked
-  // under the ceiling.
-  claim if succeeds {
-    spares_others(result.without_proposal, result.with_proposal, proposal)
-  }
-
-  claim if succeeds and result.cost > result.proposed_tax {
-    result.with_proposal.requested_rate < result.without_proposal.requested_rate
-  }
-
-  // That takes ending a levy that wasn't expiring.
-  claim if succeeds and every replaced in proposal.replaces { replaced.expires } {
-    result.with_proposal.requested_rate.units
-      == result.without_proposal.requested_rate.units + added_request(proposal.levy)
-  }
-
-  // No exemption is lost to a wrong name: each names something that's there or is proposed.
-  claim if succeeds {
-    every exemption in property.exemptions {
-      any target in exemption.covers {
-        has_target(area.districts, target) or target == target_of(proposal)
-      }
-    }
-  }
-
-  // A repeated, unknown or missing name is always refused, for a reason that's true. Any other
-  // question is answered, unless one of its bills can't be held.
-  claim (fails NameError(_)) == not has_valid_names(area.districts, property.exemptions, proposal)
-  claim if area.districts.find_where(district => district.name == proposal.district) is some(home) {
-    if fails NameError(error) {
-      names.is_true_of_replaced(error, area.districts[home], proposal.replaces)
-        or names.is_true_of(
-          error,
-          area_if_passes(area, home, proposal).districts,
-          property.exemptions,
-          proposal.replaced_targets(),
-        )
-    } else {
-      fails
-        == (is_too_large(property, area)
-          or is_too_large(property, area_if_fails(area, home, proposal))
-          or is_too_large(
-            property_if_passes(property, proposal),
-            area_if_passes(area, home, proposal),
-          ))
-    }
-  } else {
-    fails NameError(:unknown_proposal_district(name)) and name == proposal.district
-  }
-
-  // Every real question is answered: it would take a tax of over 100% for a bill to be too large.
-  claim if has_valid_names(area.districts, property.exemptions, proposal)
-      and all_rate_units(area.districts) + proposal.levy.rate.units <= 1_000_000_000 {
-    succeeds
-  }
-
-  home = area.districts.find_where(district => district.name == proposal.district)
-    else fail NameError.unknown_proposal_district(proposal.district)
-  names.check_replaced(area.districts[home], proposal.replaces)
-  spec failed = area_if_fails(area, home, proposal)
-  passed = area_if_passes(area, home, proposal)
-  replaced = proposal.replaced_targets()
-  proof names_carry_over(area, passed, home, property.exemptions, proposal, replaced)
-  names.check(passed.districts, property.exemptions, replaced)
-  prove every exemption in property.exemptions {
-    has_target(area.districts, exemption.covers[0]) or exemption.covers[0] == target_of(proposal)
-  }
-
-  proof rates_change(area, failed, home, expiring_in(proposal), [])
-  proof rates_change(area, passed, home, proposal.replaces, [proposal.levy])
-  carried = property_if_passes(property, proposal)
-  before = bill_if_fails(property, area, home, proposal)
-  after = bills.calculate(carried, passed)
-  proposed = after.districts[home].lines.last() else never
-  proof proposal_spares_others(
-    before,
-    after,
-    property,
-    carried,
-    area,
-    failed,
-    passed,
-    home,
-    expiring_in(proposal),
-    proposal,
-  )
-
-  Comparison {
-    changes: changes_between(before, after),
-    proposed_tax: proposed.tax,
-    cost: after.total - before.total,
-    replacement: replacement_for(property, area, proposal, before, after),
-    without_proposal: before,
-    with_proposal: after,
-  }
-}
-
-// A last assessment of 0 gives the same comparison as none, and is refused only if that is.
-pub proof fn zero_is_compared_as_none(
-  zero: Property,
-  blank: Property,
-  area: TaxArea,
-  proposal: Proposal,
-) {
-  require zero.last_assessment == 0, blank == Property { ..zero, last_assessment: none }
-  claim (compare(zero, area, proposal) succeeds) == (compare(blank, area, proposal) succeeds)
-  claim if compare(zero, area, proposal) returns one
-      and compare(blank, area, proposal) returns other {
-    one == other
-  }
-
-  bills.zero_is_billed_as_none(zero, blank, area)
-  if area.districts.find_where(district => district.name == proposal.district) is some(home) {
-    bills.zero_is_billed_as_none(zero, blank, area_if_fails(area, home, proposal))
-    bills.zero_is_billed_as_none(
-      property_if_passes(zero, proposal),
-      property_if_passes(blank, proposal),
-      area_if_passes(area, home, proposal),
-    )
-  }
-}
-
-// Improvements add the same to the assessment on every bill, and never more than their value.
-pub proof fn improvements_are_compared_fairly(
-  plain: Property,
-  improved: Property,
-  area: TaxArea,
-  proposal: Proposal,
-) {
-  require plain == Property { ..improved, improvements: 0 }
-  claim if compare(plain, area, proposal) returns before
-      and compare(improved, area, proposal) returns after {
-    is_improved(before.without_proposal, after.without_proposal, improved, area)
-      and is_improved(before.with_proposal, after.with_proposal, improved, area)
-      and if after.replacement is some(now) {
-        before.replacement is some(was) and is_improved(was.today, now.today, improved, area)
-      }
-  }
-}
-
-fn bill_if_fails(property: Property, area: TaxArea, home: Int, proposal: Proposal) -> Bill {
-  require 0 <= home < area.districts.size
-
-  // This only saves copying the area.
-  if proposal.replaces.is_empty() { return bills.calculate(property, area) }
-  bills.calculate(property, area_if_fails(area, home, proposal))
-}
-
-fn replacement_for(
-  property: Property,
-  area: TaxArea,
-  proposal: Proposal,
-  failed: Bill,
-  passed: Bill,
-) -> Replacement? {
-  if proposal.replaces.is_empty() { return none }
-  today = bills.calculate(property, area)
-  Replacement {
-    if_passes: passed.total - today.total,
-    if_fails: failed.total - today.total,
-    lost_exemptions: lost_exemptions(property, proposal),
-    today,
-  }
-}
-
-internal fn Proposal.target(self) -> Target { Target { district: @district, levy: @levy.name } }
-
-internal fn Proposal.replaced_targets(self) -> List<Target> {
+pub fn Proposal.replaced_targets(self) -> List<Target> {
   claim are_replaced_targets(result, self)
 
   @replaces.map(replaced => Target { district: @district, levy: replaced.levy })
-}
-
-fn changes_between(before: Bill, after: Bill) -> List<Change> {
-  require before.districts.size == after.districts.size
-  claim are_changes(result, before, after)
-  claim result.sum(change => change.amount.units)
-    == after.districts.sum(each => each.total.units)
-      - before.districts.sum(each => each.total.units)
-
-  var changes = List<Change>()
-  for at, district in before.districts {
-    changes.push(Change {
-      district: district.name,
-      amount: after.districts[at].total - district.total,
-    })
-  }
-
-  changes
-}
-
-// Nothing is listed twice, the proposal is a new levy of a known district that has the ones it
-// replaces, and each exemption covers something, but only what's there or what's proposed.
-internal spec fn has_valid_names(
-  districts: [District],
-  exemptions: [Exemption],
-  proposal: Proposal,
-) -> Bool {
-  has_no_repeats(districts)
-    and are_distinct_exemptions(exemptions)
-    and has_district(districts, proposal.district)
-    and fits_district(proposal, districts)
-    and every exemption in exemptions {
-      exemption.covers.size > 0 and every target in exemption.covers {
-        has_target(districts, target) or target == target_of(proposal)
-      }
-    }
-}
-
-spec fn fits_district(proposal: Proposal, districts: [District]) -> Bool {
-  every district in districts {
-    if district.name == proposal.district {
-      are_listed_once(district.levies, proposal.replaces)
-        and has_new_name(proposal, district.levies)
-    }
-  }
-}
-
-spec fn has_new_name(proposal: Proposal, levies: [Levy]) -> Bool {
-  every levy in levies {
-    is_among(levy.name, proposal.replaces) or not is_same_name(levy.name, proposal.levy.name)
-  }
 }
 
 internal spec fn target_of(proposal: Proposal) -> Target {
@@ -320,54 +26,5 @@ internal spec fn target_of(proposal: Proposal) -> Target {
 internal spec fn are_replaced_targets(targets: [Target], proposal: Proposal) -> Bool {
   targets.size == proposal.replaces.size and every i, replaced in proposal.replaces {
     targets[i] == Target { district: proposal.district, levy: replaced.levy }
-  }
-}
-
-spec fn added_request(levy: Levy) -> Int {
-  if levy.is_under_ceiling { levy.rate.units } else { 0 }
-}
-
-spec fn are_changes(changes: [Change], before: Bill, after: Bill) -> Bool {
-  changes.size == before.districts.size == after.districts.size and every i, change in changes {
-    change.district == before.districts[i].name
-      and change.amount == after.districts[i].total - before.districts[i].total
-  }
-}
-
-// Each levy that isn't replaced is still on the bill, and is spared.
-spec fn spares_others(before: Bill, after: Bill, proposal: Proposal) -> Bool {
-  added = after.requested_rate.units - before.requested_rate.units
-  before.districts.size == after.districts.size and every i, district in before.districts {
-    spares_lines(district, after.districts[i], proposal, added)
-  }
-}
-
-spec fn spares_lines(
-  before: DistrictBill,
-  after: DistrictBill,
-  proposal: Proposal,
-  added: Int,
-) -> Bool {
-  every line in before.lines {
-    is_replaced(before.name, line.levy.name, proposal)
-      or any kept in after.lines { spares_line(line, kept, added) }
-  }
-}
-
-// `added` is how much more is asked under the ceiling. A tax can rise only if that's negative, and
-// a line can change only if it's under the ceiling and that isn't 0.
-spec fn spares_line(before: Line, after: Line, added: Int) -> Bool {
-  after.levy == before.levy
-    and after.taxable == before.taxable
-    and (after.tax <= before.tax or added < 0)
-    and (after == before or (before.levy.is_under_ceiling and added != 0))
-}
-
-// The bill at today's rates. If nothing is replaced, that's the one without the proposal.
-pub spec fn today_in(comparison: Comparison) -> Bill {
-  if comparison.replacement is some(replacement) {
-    replacement.today
-  } else {
-    comparison.without_proposal
   }
 }

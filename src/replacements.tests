@@ -1,5 +1,5 @@
 import ./bills { Line }
-import ./proposals { Comparison, Replacement, compare }
+import ./comparisons { Comparison, Replacement, compare }
 import ./samples {
   amounts, crowded_town, expiring, for_schools, house, limited, ongoing, outside, town,
 }

@@ -1,8 +1,9 @@
 // A house, its districts and some small helpers, for other tests to share.
 import ./areas { District, Levy, TaxArea }
 import ./bills { Property }
+import ./comparisons { Change }
 import ./exemptions { Exemption, Target }
-import ./proposals { Change, Proposal, Replaced }
+import ./proposals { Proposal, Replaced }
 import ./units { Rate, Usd }
 
 pub fn limited(name: Str, rate: Rate) -> Levy { Levy { name, rate, is_under_ceiling: true } }

@@ -1,7 +1,7 @@
 // Writes the report's opening lines, on the market value, the assessment and any improvements.
 import levy_bill { Bill, Property, Proposal, TaxArea }
 import ./figures { dollars, percentage }
-import ../proposals { today_in }
+import ../comparisons { today_in }
 
 pub fn opening_lines(property: Property, area: TaxArea, bill: Bill) -> Text {
   // Whatever an owner has built, they're shown the whole amount.

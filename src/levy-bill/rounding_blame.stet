@@ -1,7 +1,7 @@
 // Decides whether the report may say that a change from today's bill comes only from rounding.
 import levy_bill { Bill, Property, Proposal, Replaced, TaxArea, Usd }
-import ../proposals { today_in }
-import ../rounding {
+import ../comparisons { today_in }
+import ../unrounded_bills {
   all_tax_the_same, are_equal_unrounded, end_under_ceiling, failing_keeps_total,
   passing_keeps_total,
 }

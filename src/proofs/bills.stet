@@ -1,4 +1,4 @@
-// Carries the ceiling's rule from the levies over to a bill's lines, and from rates to dollars.
+// Lemmas that carry the ceiling's rule from levies to a bill's lines, and from rates to dollars.
 part of bills
 
 proof fn bill_keeps_ceiling(bill: Bill, property: Property, area: TaxArea) {

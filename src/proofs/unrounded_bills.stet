@@ -1,5 +1,5 @@
-// Adds up the unrounded taxes under the ceiling, and those outside it.
-part of rounding
+// Lemmas that add up the unrounded taxes under the ceiling, and those outside it.
+part of unrounded_bills
 
 proof fn full_ceiling_keeps_total(
   today: Bill,
@@ -52,6 +52,20 @@ proof fn full_ceiling_keeps_total(
   outside_is_unchanged(today.districts, later.districts)
   districts_ask(today.districts, area.districts, was, taxable)
   districts_ask(later.districts, changed.districts, now, taxable)
+}
+
+proof fn others_keep_taxable(area: TaxArea, home: Int, proposal: Proposal, was: Basis, now: Basis) {
+  require 0 <= home < area.districts.size, area.districts[home].name == proposal.district
+  require has_valid_names(area.districts, was.exemptions, proposal)
+  require now.assessed == was.assessed, are_after_passing(now.exemptions, was.exemptions, proposal)
+  claim every i, district in area.districts {
+    every levy in district.levies {
+      (i == home and is_among(levy.name, proposal.replaces))
+        or keeps_taxable(district.name, levy, was, now)
+    }
+  } by {
+    taxable_is_kept(was, now, proposal, district.name, levy.name)
+  }
 }
 
 proof fn districts_ask(bills: [DistrictBill], districts: [District], basis: Basis, taxable: Usd) {

@@ -1,79 +1,8 @@
-// What ending some of an area's levies, and adding one, does to its names and its bill.
-part of proposals
-
-// Checking the names of the changed area is the same as checking those of the question.
-proof fn names_carry_over(
-  area: TaxArea,
-  passed: TaxArea,
-  home: Int,
-  exemptions: [Exemption],
-  proposal: Proposal,
-  replaced: [Target],
-) {
-  require 0 <= home < area.districts.size, area.districts[home].name == proposal.district
-  require is_changed(passed, area, home, proposal.replaces, [proposal.levy])
-  require can_replace(area.districts[home], proposal.replaces)
-  require are_replaced_targets(replaced, proposal)
-  claim names.are_valid(passed.districts, exemptions, replaced)
-    == has_valid_names(area.districts, exemptions, proposal)
-
-  repeats_carry_over(area, passed, home, proposal)
-  prove every target: Target {
-    (has_target(passed.districts, target) or replaced.has(target))
-      == (has_target(area.districts, target) or target == target_of(proposal))
-  }
-}
-
-proof fn repeats_carry_over(area: TaxArea, passed: TaxArea, home: Int, proposal: Proposal) {
-  require 0 <= home < area.districts.size, area.districts[home].name == proposal.district
-  require is_changed(passed, area, home, proposal.replaces, [proposal.levy])
-  require can_replace(area.districts[home], proposal.replaces)
-  claim has_no_repeats(passed.districts)
-    == (has_no_repeats(area.districts) and fits_district(proposal, area.districts))
-
-  levies = area.districts[home].levies
-  distinct_levies_stay_so(levies, proposal.replaces)
-}
-
-proof fn distinct_levies_stay_so(levies: [Levy], ended: [Replaced]) {
-  claim if are_distinct_levies(levies) { are_distinct_levies(staying(levies, ended)) }
-
-  if levies.size > 0 { distinct_levies_stay_so(levies[..levies.size - 1], ended) }
-}
-
-proof fn new_levy_is_relieved(
-  assessed: Amount,
-  carried: [Exemption],
-  exemptions: [Exemption],
-  proposal: Proposal,
-) {
-  require are_after_passing(carried, exemptions, proposal)
-  claim taxable_cents(assessed, carried, proposal.district, proposal.levy.name)
-    == new_taxable_cents(assessed, exemptions, proposal)
-}
-
-internal proof fn others_keep_taxable(
-  area: TaxArea,
-  home: Int,
-  proposal: Proposal,
-  was: Basis,
-  now: Basis,
-) {
-  require 0 <= home < area.districts.size, area.districts[home].name == proposal.district
-  require has_valid_names(area.districts, was.exemptions, proposal)
-  require now.assessed == was.assessed, are_after_passing(now.exemptions, was.exemptions, proposal)
-  claim every i, district in area.districts {
-    every levy in district.levies {
-      (i == home and is_among(levy.name, proposal.replaces))
-        or keeps_taxable(district.name, levy, was, now)
-    }
-  } by {
-    taxable_is_kept(was, now, proposal, district.name, levy.name)
-  }
-}
+// Lemmas on what passing a proposal does to the taxes of the levies that stay.
+part of comparisons
 
 // `before` is the bill once only some of the replaced levies have `ended`.
-proof fn proposal_spares_others(
+internal proof fn proposal_spares_others(
   before: Bill,
   after: Bill,
   property: Property,
@@ -123,7 +52,7 @@ proof fn proposal_spares_others(
   }
 }
 
-proof fn district_is_spared(
+internal proof fn district_is_spared(
   before: DistrictBill,
   after: DistrictBill,
   district: District,
@@ -179,7 +108,7 @@ spec fn is_spared(district: Str, levy: Levy, was: Basis, now: Basis) -> Bool {
       or tax_cents(district, levy, now) <= tax_cents(district, levy, was))
 }
 
-proof fn lines_add_up(billed: DistrictBill, district: District, basis: Basis) {
+internal proof fn lines_add_up(billed: DistrictBill, district: District, basis: Basis) {
   require is_district_bill_for(billed, district, basis)
   claim billed.total.units == district.levies.sum(levy => tax_cents(district.name, levy, basis))
 }

@@ -1,16 +1,18 @@
 // What a bill would be if no rate or tax were rounded. Only proofs use this.
-part proofs/rounding
+part proofs/unrounded_bills
 
 import ./areas { District, Levy, TaxArea }
 import ./bills {
   Basis, Bill, DistrictBill, Line, Property, basis_of, is_bill_for, is_district_bill_for,
 }
 import ./ceiling { requested_by, requested_units }
+import ./comparisons { compare }
 import ./exemptions { taxable_cents }
-import ./proposals { Proposal, Replaced, compare, others_keep_taxable }
+import ./names { has_valid_names }
+import ./proposals { Proposal, Replaced }
 import ./replacements {
-  area_if_fails, area_if_passes, expiring_in, is_among, is_changed, keeps_taxable,
-  property_if_passes, staying,
+  are_after_passing, area_if_fails, area_if_passes, expiring_in, is_among, is_changed,
+  keeps_taxable, property_if_passes, staying, taxable_is_kept,
 }
 import ./units { Rate, Usd }
 

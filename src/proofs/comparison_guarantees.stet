@@ -1,5 +1,17 @@
-// A plain renewal asks for just as much under the ceiling, and keeps all the old levy's exemptions.
-part of proposals
+// Lemmas on the new levy's taxable value, and on a plain renewal, which asks for just as much under
+// the ceiling and keeps all the old levy's exemptions.
+part of comparison_guarantees
+
+proof fn new_levy_is_relieved(
+  assessed: Amount,
+  carried: [Exemption],
+  exemptions: [Exemption],
+  proposal: Proposal,
+) {
+  require are_after_passing(carried, exemptions, proposal)
+  claim taxable_cents(assessed, carried, proposal.district, proposal.levy.name)
+    == new_taxable_cents(assessed, exemptions, proposal)
+}
 
 proof fn renewal_keeps_bill(
   today: Bill,

@@ -1,91 +1,0 @@
-// What an owner can rely on when a proposal renews or replaces levies.
-part of proposals
-
-// Renewing one levy at its rate, on its side of the ceiling and under any name, never costs more
-// than today's rates do, and leaves every other line as it is today.
-pub proof fn renewal_costs_no_more(property: Property, area: TaxArea, proposal: Proposal) {
-  require proposal.replaces.size == 1
-  require any district in area.districts {
-    district.name == proposal.district and district.levies.has(renewed_by(proposal))
-  }
-
-  claim if compare(property, area, proposal) returns comparison {
-    comparison.replacement is some(replacement)
-      and replacement.if_passes <= 0
-      and keeps_others(replacement.today, comparison.with_proposal, proposal)
-  }
-
-  if compare(property, area, proposal) returns comparison
-      and comparison.replacement is some(replacement)
-      and area.districts.find_where(district => district.name == proposal.district) is some(home) {
-    prove has_valid_names(area.districts, property.exemptions, proposal)
-    carried = property_if_passes(property, proposal)
-    passed = area_if_passes(area, home, proposal)
-    later = comparison.with_proposal
-    renewal_keeps_bill(replacement.today, later, property, carried, area, passed, home, proposal)
-  }
-}
-
-// The new levy's taxable value is lowered once by each exemption that covers it, and by no other.
-pub proof fn exemptions_are_taken_once(property: Property, area: TaxArea, proposal: Proposal) {
-  claim if compare(property, area, proposal) returns comparison {
-    area.districts.find_where(district => district.name == proposal.district) is some(home)
-      and comparison.with_proposal.districts[home].lines.last() is some(line)
-      and line.taxable.units
-        == new_taxable_cents(comparison.with_proposal.assessed, property.exemptions, proposal)
-  }
-
-  if compare(property, area, proposal) returns comparison {
-    carried = property_if_passes(property, proposal).exemptions
-    new_levy_is_relieved(comparison.with_proposal.assessed, carried, property.exemptions, proposal)
-  }
-}
-
-// The owner is told of an exemption exactly when it lowers a replaced levy today, and isn't taken
-// off the new one.
-pub proof fn every_loss_is_told(property: Property, area: TaxArea, proposal: Proposal, name: Text) {
-  claim if compare(property, area, proposal) returns comparison {
-    (comparison.replacement is some(replacement) and replacement.lost_exemptions.has(name))
-      == any exemption in property.exemptions {
-        exemption.name == name and stops_applying(exemption, proposal)
-      }
-  }
-
-  prove lost_names(property.exemptions, proposal).has(name)
-    == any exemption in property.exemptions {
-      exemption.name == name and is_lost(exemption, proposal)
-    }
-}
-
-// The new levy, under the name of the one that it replaces.
-spec fn renewed_by(proposal: Proposal) -> Levy {
-  require proposal.replaces.size == 1
-
-  Levy { ..proposal.levy, name: proposal.replaces[0].levy }
-}
-
-spec fn keeps_others(today: Bill, later: Bill, proposal: Proposal) -> Bool {
-  today.districts.size == later.districts.size and every i, district in today.districts {
-    every line in district.lines {
-      is_replaced(district.name, line.levy.name, proposal) or later.districts[i].lines.has(line)
-    }
-  }
-}
-
-spec fn new_taxable_cents(assessed: Amount, exemptions: [Exemption], proposal: Proposal) -> Int {
-  exempt = exemptions.sum(exemption => {
-    if covers_new_levy(exemption, proposal) {
-      relief_cents(exemption.takes_off, assessed)
-    } else {
-      0
-    }
-  })
-
-  max(assessed.units - exempt, 0)
-}
-
-spec fn stops_applying(exemption: Exemption, proposal: Proposal) -> Bool {
-  not covers_new_levy(exemption, proposal) and any replaced in proposal.replaces {
-    is_covered(exemption, proposal.district, replaced.levy)
-  }
-}
