@@ -7,7 +7,7 @@ import ./bills { Basis, Bill, Property, basis_of, is_bill_for, is_improved, tax_
 import ./comparisons { compare, district_is_spared, lines_add_up, proposal_spares_others }
 import ./exemptions { Exemption, is_covered, relief_cents, taxable_cents }
 import ./names { are_distinct_levies, fits_district, has_new_name, has_no_repeats, has_valid_names }
-import ./proposals { Proposal, Replaced }
+import ./proposals { Proposal, Replaced, find_district }
 import ./replacements {
   are_after_passing, area_if_fails, area_if_passes, covers_new_levy, is_changed, is_lost,
   is_replaced, lost_names, property_if_passes, rates_change, staying, taxable_is_kept,
@@ -29,12 +29,12 @@ pub proof fn zero_is_compared_as_none(
   }
 
   bills.zero_is_billed_as_none(zero, blank, area)
-  if area.districts.find_where(district => district.name == proposal.district) is some(home) {
-    bills.zero_is_billed_as_none(zero, blank, area_if_fails(area, home, proposal))
+  if find_district(area, proposal) is some(district_at) {
+    bills.zero_is_billed_as_none(zero, blank, area_if_fails(area, district_at, proposal))
     bills.zero_is_billed_as_none(
       property_if_passes(zero, proposal),
       property_if_passes(blank, proposal),
-      area_if_passes(area, home, proposal),
+      area_if_passes(area, district_at, proposal),
     )
   }
 }
@@ -47,12 +47,13 @@ pub proof fn improvements_are_compared_fairly(
   proposal: Proposal,
 ) {
   require plain == Property { ..improved, improvements: 0 }
-  claim if compare(plain, area, proposal) returns before
-      and compare(improved, area, proposal) returns after {
-    is_improved(before.without_proposal, after.without_proposal, improved, area)
-      and is_improved(before.with_proposal, after.with_proposal, improved, area)
-      and if after.replacement is some(now) {
-        before.replacement is some(was) and is_improved(was.today, now.today, improved, area)
+  claim if compare(plain, area, proposal) returns for_plain
+      and compare(improved, area, proposal) returns for_improved {
+    is_improved(for_plain.without_proposal, for_improved.without_proposal, improved, area)
+      and is_improved(for_plain.with_proposal, for_improved.with_proposal, improved, area)
+      and if for_improved.replacement is some(improved_replacement) {
+        for_plain.replacement is some(plain_replacement)
+          and is_improved(plain_replacement.today, improved_replacement.today, improved, area)
       }
   }
 }
@@ -60,8 +61,8 @@ pub proof fn improvements_are_compared_fairly(
 // The new levy's taxable value is lowered once by each exemption that covers it, and by no other.
 pub proof fn exemptions_are_taken_once(property: Property, area: TaxArea, proposal: Proposal) {
   claim if compare(property, area, proposal) returns comparison {
-    area.districts.find_where(district => district.name == proposal.district) is some(home)
-      and comparison.with_proposal.districts[home].lines.last() is some(line)
+    find_district(area, proposal) is some(district_at)
+      and comparison.with_proposal.districts[district_at].lines.last() is some(line)
       and line.taxable.units
         == new_taxable_cents(comparison.with_proposal.assessed, property.exemptions, proposal)
   }
@@ -104,12 +105,15 @@ pub proof fn renewal_costs_no_more(property: Property, area: TaxArea, proposal: 
 
   if compare(property, area, proposal) returns comparison
       and comparison.replacement is some(replacement)
-      and area.districts.find_where(district => district.name == proposal.district) is some(home) {
+      and find_district(area, proposal) is some(district_at) {
     prove has_valid_names(area.districts, property.exemptions, proposal)
-    carried = property_if_passes(property, proposal)
-    passed = area_if_passes(area, home, proposal)
-    later = comparison.with_proposal
-    renewal_keeps_bill(replacement.today, later, property, carried, area, passed, home, proposal)
+    passed_property = property_if_passes(property, proposal)
+    passed_area = area_if_passes(area, district_at, proposal)
+    with_proposal = comparison.with_proposal
+    renewal_keeps_bill(
+      replacement.today, with_proposal, property, passed_property, area, passed_area, district_at,
+      proposal,
+    )
   }
 }
 
@@ -120,10 +124,11 @@ spec fn renewed_by(proposal: Proposal) -> Levy {
   Levy { ..proposal.levy, name: proposal.replaces[0].levy }
 }
 
-spec fn keeps_others(today: Bill, later: Bill, proposal: Proposal) -> Bool {
-  today.districts.size == later.districts.size and every i, district in today.districts {
+spec fn keeps_others(today: Bill, with_proposal: Bill, proposal: Proposal) -> Bool {
+  today.districts.size == with_proposal.districts.size and every i, district in today.districts {
     every line in district.lines {
-      is_replaced(district.name, line.levy.name, proposal) or later.districts[i].lines.has(line)
+      is_replaced(district.name, line.levy.name, proposal)
+        or with_proposal.districts[i].lines.has(line)
     }
   }
 }

@@ -13,7 +13,7 @@ import ./names {
   NameError, fits_district, has_new_name, has_no_repeats, has_target, has_valid_names,
   names_carry_over,
 }
-import ./proposals { Proposal, Replaced, target_of }
+import ./proposals { Proposal, Replaced, find_district, target_of }
 import ./replacements {
   are_after_passing, area_if_fails, area_if_passes, ending_again, expiring_in, is_among, is_changed,
   is_replaced, keeps_taxable, lost_exemptions, lost_names, property_if_passes, rates_change,
@@ -44,14 +44,14 @@ pub data Change { district: Text, amount: Usd }
 // TooLarge.
 pub fn compare(property: Property, area: TaxArea, proposal: Proposal) -> Comparison {
   claim if succeeds {
-    area.districts.find_where(district => district.name == proposal.district) is some(home)
-      and is_bill_for(result.without_proposal, property, area_if_fails(area, home, proposal))
+    find_district(area, proposal) is some(district_at)
+      and is_bill_for(result.without_proposal, property, area_if_fails(area, district_at, proposal))
       and is_bill_for(
         result.with_proposal,
         property_if_passes(property, proposal),
-        area_if_passes(area, home, proposal),
+        area_if_passes(area, district_at, proposal),
       )
-      and result.with_proposal.districts[home].lines.last() is some(line)
+      and result.with_proposal.districts[district_at].lines.last() is some(line)
       and line.levy == proposal.levy
       and result.proposed_tax == line.tax
   }
@@ -110,22 +110,22 @@ pub fn compare(property: Property, area: TaxArea, proposal: Proposal) -> Compari
   // A repeated, unknown or missing name is always refused, for a reason that's true. Any other
   // question is answered, unless one of its bills can't be held.
   claim (fails NameError(_)) == not has_valid_names(area.districts, property.exemptions, proposal)
-  claim if area.districts.find_where(district => district.name == proposal.district) is some(home) {
+  claim if find_district(area, proposal) is some(district_at) {
     if fails NameError(error) {
-      names.is_true_of_replaced(error, area.districts[home], proposal.replaces)
+      names.is_true_of_replaced(error, area.districts[district_at], proposal.replaces)
         or names.is_true_of(
           error,
-          area_if_passes(area, home, proposal).districts,
+          area_if_passes(area, district_at, proposal).districts,
           property.exemptions,
           proposal.replaced_targets(),
         )
     } else {
       fails
         == (is_too_large(property, area)
-          or is_too_large(property, area_if_fails(area, home, proposal))
+          or is_too_large(property, area_if_fails(area, district_at, proposal))
           or is_too_large(
             property_if_passes(property, proposal),
-            area_if_passes(area, home, proposal),
+            area_if_passes(area, district_at, proposal),
           ))
     }
   } else {
@@ -138,67 +138,69 @@ pub fn compare(property: Property, area: TaxArea, proposal: Proposal) -> Compari
     succeeds
   }
 
-  home = area.districts.find_where(district => district.name == proposal.district)
+  district_at = area.districts.find_where(district => district.name == proposal.district)
     else fail NameError.unknown_proposal_district(proposal.district)
-  names.check_replaced(area.districts[home], proposal.replaces)
-  spec failed = area_if_fails(area, home, proposal)
-  passed = area_if_passes(area, home, proposal)
-  replaced = proposal.replaced_targets()
-  proof names_carry_over(area, passed, home, property.exemptions, proposal, replaced)
-  names.check(passed.districts, property.exemptions, replaced)
+  names.check_replaced(area.districts[district_at], proposal.replaces)
+  spec failed_area = area_if_fails(area, district_at, proposal)
+  passed_area = area_if_passes(area, district_at, proposal)
+  replaced_targets = proposal.replaced_targets()
+  proof names_carry_over(
+    area, passed_area, district_at, property.exemptions, proposal, replaced_targets,
+  )
+  names.check(passed_area.districts, property.exemptions, replaced_targets)
   prove every exemption in property.exemptions {
     has_target(area.districts, exemption.covers[0]) or exemption.covers[0] == target_of(proposal)
   }
 
-  proof rates_change(area, failed, home, expiring_in(proposal), [])
-  proof rates_change(area, passed, home, proposal.replaces, [proposal.levy])
-  carried = property_if_passes(property, proposal)
-  before = bill_if_fails(property, area, home, proposal)
-  after = bills.calculate(carried, passed)
-  proposed = after.districts[home].lines.last() else never
+  proof rates_change(area, failed_area, district_at, expiring_in(proposal), [])
+  proof rates_change(area, passed_area, district_at, proposal.replaces, [proposal.levy])
+  passed_property = property_if_passes(property, proposal)
+  without_proposal = bill_if_fails(property, area, district_at, proposal)
+  with_proposal = bills.calculate(passed_property, passed_area)
+  proposed = with_proposal.districts[district_at].lines.last() else never
   proof proposal_spares_others(
-    before,
-    after,
+    without_proposal,
+    with_proposal,
     property,
-    carried,
+    passed_property,
     area,
-    failed,
-    passed,
-    home,
+    failed_area,
+    passed_area,
+    district_at,
     expiring_in(proposal),
     proposal,
   )
 
   Comparison {
-    changes: changes_between(before, after),
+    changes: changes_between(without_proposal, with_proposal),
     proposed_tax: proposed.tax,
-    cost: after.total - before.total,
-    replacement: replacement_for(property, area, proposal, before, after),
-    without_proposal: before,
-    with_proposal: after,
+    cost: with_proposal.total - without_proposal.total,
+    replacement: replacement_for(property, area, proposal, without_proposal, with_proposal),
+    without_proposal,
+    with_proposal,
   }
 }
 
-fn bill_if_fails(property: Property, area: TaxArea, home: Int, proposal: Proposal) -> Bill {
-  require 0 <= home < area.districts.size
+fn bill_if_fails(property: Property, area: TaxArea, district_at: Int, proposal: Proposal) -> Bill {
+  require 0 <= district_at < area.districts.size
 
   // This only saves copying the area.
   if proposal.replaces.is_empty() { return bills.calculate(property, area) }
-  bills.calculate(property, area_if_fails(area, home, proposal))
+  bills.calculate(property, area_if_fails(area, district_at, proposal))
 }
 
 fn replacement_for(
   property: Property,
   area: TaxArea,
   proposal: Proposal,
-  failed: Bill,
-  passed: Bill,
+  without_proposal: Bill,
+  with_proposal: Bill,
 ) -> Replacement? {
   if proposal.replaces.is_empty() { return none }
   today = bills.calculate(property, area)
   Replacement {
-    if_passes: passed.total - today.total,
-    if_fails: failed.total - today.total,
+    if_passes: with_proposal.total - today.total,
+    if_fails: without_proposal.total - today.total,
     lost_exemptions: lost_exemptions(property, proposal),
     today,
   }

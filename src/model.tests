@@ -59,11 +59,12 @@ fn World.replaced_positions(self) -> List<Int> {
 // Returns the positions of the levies that are on a bill.
 fn World.in_force(self, outcome: Outcome) -> List<Int> {
   listed = List.filled_by(@levies.size, position => Int(position))
-  replaced = @replaced_positions()
+  replaced_positions = @replaced_positions()
   match outcome {
     :today => listed
-    :failed => listed.filter(at => not (replaced.has(at) and @levies[at].fate == :expires))
-    :passed => listed.filter(at => not replaced.has(at)) + [Int(@levies.size)]
+    :failed =>
+      listed.filter(at => not (replaced_positions.has(at) and @levies[at].fate == :expires))
+    :passed => listed.filter(at => not replaced_positions.has(at)) + [Int(@levies.size)]
   }
 }
 
@@ -88,7 +89,7 @@ fn World.is_covered(self, position: Int, exemption: PlainExemption) -> Bool {
   if exemption.places.has(@at(position).place) or @is_named(position, exemption) { return true }
   position == @levies.size
     and @is_replacing()
-    and @replaced_positions().all(replaced => @is_named(replaced, exemption))
+    and @replaced_positions().all(at => @is_named(at, exemption))
 }
 
 pub fn World.is_replacing(self) -> Bool { not @replaced_positions().is_empty() }
@@ -96,7 +97,7 @@ pub fn World.is_replacing(self) -> Bool { not @replaced_positions().is_empty() }
 pub fn World.lost_exemptions(self) -> List<Text> {
   var lost = List<Text>()
   for number, exemption in @exemptions {
-    if @replaced_positions().any(replaced => @is_named(replaced, exemption))
+    if @replaced_positions().any(at => @is_named(at, exemption))
         and not @is_covered(@levies.size, exemption) {
       lost.push("{number}")
     }
@@ -262,11 +263,11 @@ fn cents_owed(bill: Bill) -> List<Int> { bill.districts.map(district => district
 test "both bills match the model" (drawn: World) {
   world = each(drawn, drawn.replacing_nothing())
   comparison = compare(world.property(), world.area(), world.proposal())
-  before = world.owed(:failed)
-  after = world.owed(:passed)
-  expect cents_owed(comparison.without_proposal) == before
-  expect cents_owed(comparison.with_proposal) == after
-  expect comparison.cost.units == after.sum() - before.sum()
+  owed_if_fails = world.owed(:failed)
+  owed_if_passes = world.owed(:passed)
+  expect cents_owed(comparison.without_proposal) == owed_if_fails
+  expect cents_owed(comparison.with_proposal) == owed_if_passes
+  expect comparison.cost.units == owed_if_passes.sum() - owed_if_fails.sum()
 }
 
 test "a replacement's figures and lost exemptions match the model" (world: World) {

@@ -39,15 +39,15 @@ pub NameError is Shown {
   }
 }
 
-// An exemption may also name one of the `replaced` levies, which the districts no longer list.
-pub fn check(districts: [District], exemptions: [Exemption], replaced: [Target] = []) {
-  claim succeeds == are_valid(districts, exemptions, replaced)
-  claim if fails NameError(error) { is_true_of(error, districts, exemptions, replaced) }
+// An exemption may also name one of the `replaced_targets`, which the districts no longer list.
+pub fn check(districts: [District], exemptions: [Exemption], replaced_targets: [Target] = []) {
+  claim succeeds == are_valid(districts, exemptions, replaced_targets)
+  claim if fails NameError(error) { is_true_of(error, districts, exemptions, replaced_targets) }
 
   levies_by_district = index_levies(districts)
   var seen = Set<Text>()
   for at, exemption in exemptions {
-    invariant are_valid(districts, exemptions[..at], replaced)
+    invariant are_valid(districts, exemptions[..at], replaced_targets)
     invariant every key: Text {
       seen.has(key) == (exemptions[..at].count(earlier => name_key(earlier.name) == key) > 0)
     }
@@ -55,7 +55,7 @@ pub fn check(districts: [District], exemptions: [Exemption], replaced: [Target] 
     if not seen.add(name_key(exemption.name)) { fail NameError.repeated_exemption(exemption.name) }
     if exemption.covers.is_empty() { fail NameError.exemption_covers_nothing(exemption.name) }
     for target in exemption.covers {
-      if replaced.has(target) { continue }
+      if replaced_targets.has(target) { continue }
       levies = levies_by_district.get(target.district)
         else fail NameError.unknown_exempt_district(exemption.name, target.district)
       if target.levy is some(levy) and not levies.has(levy) {
@@ -128,12 +128,16 @@ fn levy_names(district: District) -> Set<Text> {
 
 // Nothing is listed twice, each exemption covers something, and all that it covers is there or
 // was replaced.
-pub spec fn are_valid(districts: [District], exemptions: [Exemption], replaced: [Target]) -> Bool {
+pub spec fn are_valid(
+  districts: [District],
+  exemptions: [Exemption],
+  replaced_targets: [Target],
+) -> Bool {
   has_no_repeats(districts)
     and are_distinct_exemptions(exemptions)
     and every exemption in exemptions {
       exemption.covers.size > 0 and every target in exemption.covers {
-        has_target(districts, target) or replaced.has(target)
+        has_target(districts, target) or replaced_targets.has(target)
       }
     }
 }
@@ -227,12 +231,13 @@ pub spec fn is_true_of(
   error: NameError,
   districts: [District],
   exemptions: [Exemption],
-  replaced: [Target],
+  replaced_targets: [Target],
 ) -> Bool {
   match error {
     :repeated_district(name) => districts.count(district => is_same_name(district.name, name)) > 1
-    :repeated_levy(home, name) => any district in districts {
-      district.name == home and district.levies.count(levy => is_same_name(levy.name, name)) > 1
+    :repeated_levy(district_name, name) => any district in districts {
+      district.name == district_name
+        and district.levies.count(levy => is_same_name(levy.name, name)) > 1
     }
     :repeated_exemption(name) =>
       exemptions.count(exemption => is_same_name(exemption.name, name)) > 1
@@ -247,7 +252,7 @@ pub spec fn is_true_of(
         target.district == district
           and target.levy == levy
           and not has_target(districts, target)
-          and not replaced.has(target)
+          and not replaced_targets.has(target)
       }
     }
     :exemption_covers_nothing(name) => any exemption in exemptions {
@@ -262,8 +267,9 @@ pub spec fn is_true_of_replaced(
   replaces: [Replaced],
 ) -> Bool {
   replaces.size > 0 and match error {
-    :unknown_replaced_levy(home, name) =>
-      home == district.name and is_among(name, replaces) and not has_levy(district.levies, name)
+    :unknown_replaced_levy(district_name, name) => district_name == district.name
+      and is_among(name, replaces)
+      and not has_levy(district.levies, name)
     :repeated_replaced_levy(name) => replaces.count(replaced => replaced.levy == name) > 1
     else => is_true_of(error, [district], [], [])
   }

@@ -1,6 +1,6 @@
 // What a district asks its voters for.
 import json { Json }
-import ./areas { Levy }
+import ./areas { Levy, TaxArea }
 import ./exemptions { Target }
 
 // A new levy for one of the area's districts, which may take the place of some of that district's.
@@ -27,4 +27,9 @@ internal spec fn are_replaced_targets(targets: [Target], proposal: Proposal) -> 
   targets.size == proposal.replaces.size and every i, replaced in proposal.replaces {
     targets[i] == Target { district: proposal.district, levy: replaced.levy }
   }
+}
+
+// The position of the proposal's district in the area.
+pub spec fn find_district(area: TaxArea, proposal: Proposal) -> Int? {
+  area.districts.find_where(district => district.name == proposal.district)
 }

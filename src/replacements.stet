@@ -9,33 +9,33 @@ import ./exemptions { Exemption, Target, is_covered, taxable_cents }
 import ./proposals { Proposal, Replaced, are_replaced_targets, target_of }
 
 // Only the replaced levies that expire end.
-pub fn area_if_fails(area: TaxArea, home: Int, proposal: Proposal) -> TaxArea {
-  require 0 <= home < area.districts.size
-  claim is_changed(result, area, home, expiring_in(proposal), [])
+pub fn area_if_fails(area: TaxArea, district_at: Int, proposal: Proposal) -> TaxArea {
+  require 0 <= district_at < area.districts.size
+  claim is_changed(result, area, district_at, expiring_in(proposal), [])
   claim if proposal.replaces.is_empty() { result == area }
 
-  without_levies(area, home, proposal.replaces.filter(replaced => replaced.expires))
+  without_levies(area, district_at, proposal.replaces.filter(replaced => replaced.expires))
 }
 
 // All the replaced levies end, and the new one comes last in its district.
-pub fn area_if_passes(area: TaxArea, home: Int, proposal: Proposal) -> TaxArea {
-  require 0 <= home < area.districts.size
-  claim is_changed(result, area, home, proposal.replaces, [proposal.levy])
+pub fn area_if_passes(area: TaxArea, district_at: Int, proposal: Proposal) -> TaxArea {
+  require 0 <= district_at < area.districts.size
+  claim is_changed(result, area, district_at, proposal.replaces, [proposal.levy])
 
-  var passed = without_levies(area, home, proposal.replaces)
-  passed.districts[home].levies.push(proposal.levy)
+  var passed = without_levies(area, district_at, proposal.replaces)
+  passed.districts[district_at].levies.push(proposal.levy)
   passed
 }
 
-// Returns the area once these levies of the district at `home` have ended.
-fn without_levies(area: TaxArea, home: Int, ended: [Replaced]) -> TaxArea {
-  require 0 <= home < area.districts.size
-  claim is_changed(result, area, home, ended, [])
+// Returns the area once these levies of the district at `district_at` have ended.
+fn without_levies(area: TaxArea, district_at: Int, ended: [Replaced]) -> TaxArea {
+  require 0 <= district_at < area.districts.size
+  claim is_changed(result, area, district_at, ended, [])
 
   names = Set.of(ended.map(replaced => replaced.levy))
   prove every name: Text { names.has(name) == is_among(name, ended) }
   var changed = area
-  changed.districts[home].levies.retain(levy => not names.has(levy.name))
+  changed.districts[district_at].levies.retain(levy => not names.has(levy.name))
   changed
 }
 
@@ -53,18 +53,19 @@ pub fn property_if_passes(property: Property, proposal: Proposal) -> Property {
   claim are_after_passing(result.exemptions, property.exemptions, proposal)
   claim if proposal.replaces.is_empty() { result == property }
 
-  replaced = proposal.replaced_targets()
-  proposed = proposal.target()
-  exemptions = property.exemptions.map(exemption => carry(exemption, replaced, proposed))
+  replaced_targets = proposal.replaced_targets()
+  new_target = proposal.target()
+  exemptions = property.exemptions.map(exemption => carry(exemption, replaced_targets, new_target))
   Property { ..property, exemptions }
 }
 
-fn carry(exemption: Exemption, replaced: [Target], proposed: Target) -> Exemption {
-  claim is_carried(result, exemption, replaced, proposed)
+fn carry(exemption: Exemption, replaced_targets: [Target], new_target: Target) -> Exemption {
+  claim is_carried(result, exemption, replaced_targets, new_target)
 
   var carried = exemption
-  if not replaced.is_empty() and replaced.all(target => exemption.covers.has(target)) {
-    carried.covers.push(proposed)
+  if not replaced_targets.is_empty()
+      and replaced_targets.all(target => exemption.covers.has(target)) {
+    carried.covers.push(new_target)
   }
 
   carried
@@ -74,14 +75,14 @@ fn carry(exemption: Exemption, replaced: [Target], proposed: Target) -> Exemptio
 pub fn lost_exemptions(property: Property, proposal: Proposal) -> List<Text> {
   claim result == lost_names(property.exemptions, proposal)
 
-  replaced = proposal.replaced_targets()
+  replaced_targets = proposal.replaced_targets()
   var lost = List<Text>()
   for at, exemption in property.exemptions {
     invariant lost == lost_names(property.exemptions[..at], proposal)
 
-    carried = carry(exemption, replaced, proposal.target())
-    proof exemption_is_carried(carried, exemption, proposal, replaced)
-    if replaced.any(target => exemption.covers.has(target))
+    carried = carry(exemption, replaced_targets, proposal.target())
+    proof exemption_is_carried(carried, exemption, proposal, replaced_targets)
+    if replaced_targets.any(target => exemption.covers.has(target))
         and not carried.applies_to(proposal.district, proposal.levy.name) {
       lost.push(exemption.name)
     }
@@ -108,11 +109,11 @@ pub spec fn staying(levies: [Levy], ended: [Replaced]) -> [Levy] {
   levies.filter(levy => not is_among(levy.name, ended))
 }
 
-// In the district at `home`, some levies have ended, and any that have begun come last.
+// In the district at `district_at`, some levies have ended, and any that have begun come last.
 pub spec fn is_changed(
   changed: TaxArea,
   area: TaxArea,
-  home: Int,
+  district_at: Int,
   ended: [Replaced],
   begun: [Levy],
 ) -> Bool {
@@ -122,7 +123,11 @@ pub spec fn is_changed(
     and every i, district in area.districts {
       changed.districts[i].name == district.name
         and changed.districts[i].levies
-          == if i == home { staying(district.levies, ended) + begun } else { district.levies }
+          == if i == district_at {
+            staying(district.levies, ended) + begun
+          } else {
+            district.levies
+          }
     }
 }
 
@@ -167,21 +172,23 @@ spec fn is_after_passing(carried: Exemption, exemption: Exemption, proposal: Pro
 spec fn are_carried(
   carried: [Exemption],
   exemptions: [Exemption],
-  replaced: [Target],
-  proposed: Target,
+  replaced_targets: [Target],
+  new_target: Target,
 ) -> Bool {
-  carried.size == exemptions.size
-    and every i, exemption in exemptions { is_carried(carried[i], exemption, replaced, proposed) }
+  carried.size == exemptions.size and every i, exemption in exemptions {
+    is_carried(carried[i], exemption, replaced_targets, new_target)
+  }
 }
 
 spec fn is_carried(
   carried: Exemption,
   exemption: Exemption,
-  replaced: [Target],
-  proposed: Target,
+  replaced_targets: [Target],
+  new_target: Target,
 ) -> Bool {
-  names_all = replaced.size > 0 and every target in replaced { exemption.covers.has(target) }
+  names_all = replaced_targets.size > 0
+    and every target in replaced_targets { exemption.covers.has(target) }
   carried.name == exemption.name
     and carried.takes_off == exemption.takes_off
-    and carried.covers == if names_all { exemption.covers + [proposed] } else { exemption.covers }
+    and carried.covers == if names_all { exemption.covers + [new_target] } else { exemption.covers }
 }

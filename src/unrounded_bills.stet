@@ -9,7 +9,7 @@ import ./ceiling { requested_by, requested_units }
 import ./comparisons { compare }
 import ./exemptions { taxable_cents }
 import ./names { has_valid_names }
-import ./proposals { Proposal, Replaced }
+import ./proposals { Proposal, Replaced, find_district }
 import ./replacements {
   are_after_passing, area_if_fails, area_if_passes, expiring_in, is_among, is_changed,
   keeps_taxable, property_if_passes, staying, taxable_is_kept,
@@ -34,24 +34,24 @@ pub proof fn passing_keeps_total(
   }
 
   if compare(property, area, proposal) returns comparison
-      and area.districts.find_where(district => district.name == proposal.district) is some(home)
+      and find_district(area, proposal) is some(district_at)
       and proposal.levy.is_under_ceiling
       and end_under_ceiling(area, proposal.district, proposal.replaces)
       and share_full_ceiling(today, comparison.with_proposal, area.rate_ceiling, taxable) {
-    later = comparison.with_proposal
-    carried = property_if_passes(property, proposal)
-    passed = area_if_passes(area, home, proposal)
+    with_proposal = comparison.with_proposal
+    passed_property = property_if_passes(property, proposal)
+    passed_area = area_if_passes(area, district_at, proposal)
     was = basis_of(today, property, area)
-    now = basis_of(later, carried, passed)
-    others_keep_taxable(area, home, proposal, was, now)
+    now = basis_of(with_proposal, passed_property, passed_area)
+    others_keep_taxable(area, district_at, proposal, was, now)
     full_ceiling_keeps_total(
       today,
-      later,
+      with_proposal,
       property,
-      carried,
+      passed_property,
       area,
-      passed,
-      home,
+      passed_area,
+      district_at,
       proposal.replaces,
       [proposal.levy],
       taxable,
@@ -75,20 +75,20 @@ pub proof fn failing_keeps_total(
   }
 
   if compare(property, area, proposal) returns comparison
-      and area.districts.find_where(district => district.name == proposal.district) is some(home)
+      and find_district(area, proposal) is some(district_at)
       and end_under_ceiling(area, proposal.district, expiring_in(proposal))
       and share_full_ceiling(today, comparison.without_proposal, area.rate_ceiling, taxable) {
-    later = comparison.without_proposal
-    failed = area_if_fails(area, home, proposal)
+    without_proposal = comparison.without_proposal
+    failed_area = area_if_fails(area, district_at, proposal)
     ended = expiring_in(proposal)
     full_ceiling_keeps_total(
       today,
-      later,
+      without_proposal,
       property,
       property,
       area,
-      failed,
-      home,
+      failed_area,
+      district_at,
       ended,
       [],
       taxable,
@@ -96,21 +96,21 @@ pub proof fn failing_keeps_total(
   }
 }
 
-// Each of these levies of the district named `home` is under the ceiling.
-pub spec fn end_under_ceiling(area: TaxArea, home: Str, ended: [Replaced]) -> Bool {
+// Each of these levies of that district is under the ceiling.
+pub spec fn end_under_ceiling(area: TaxArea, district_name: Str, ended: [Replaced]) -> Bool {
   every district in area.districts {
     every levy in district.levies {
-      if district.name == home and is_among(levy.name, ended) { levy.is_under_ceiling }
+      if district.name == district_name and is_among(levy.name, ended) { levy.is_under_ceiling }
     }
   }
 }
 
-pub spec fn share_full_ceiling(today: Bill, later: Bill, ceiling: Rate?, taxable: Usd) -> Bool {
+pub spec fn share_full_ceiling(before: Bill, after: Bill, ceiling: Rate?, taxable: Usd) -> Bool {
   ceiling is some(limit)
-    and today.requested_rate >= limit
-    and later.requested_rate >= limit
-    and all_tax_the_same(today.districts, taxable)
-    and all_tax_the_same(later.districts, taxable)
+    and before.requested_rate >= limit
+    and after.requested_rate >= limit
+    and all_tax_the_same(before.districts, taxable)
+    and all_tax_the_same(after.districts, taxable)
 }
 
 // Every levy under the ceiling has this taxable value.

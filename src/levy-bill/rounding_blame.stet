@@ -10,43 +10,43 @@ pub fn passing_is_only_rounding(
   area: TaxArea,
   proposal: Proposal,
   today: Bill,
-  passed: Bill,
+  with_proposal: Bill,
 ) -> Bool {
   proposal.levy.is_under_ceiling
     and are_under_ceiling(area, proposal.district, proposal.replaces)
-    and differ_under_full_ceiling(area, today, passed)
+    and differ_under_full_ceiling(area, today, with_proposal)
 }
 
 pub fn failing_is_only_rounding(
   area: TaxArea,
   proposal: Proposal,
   today: Bill,
-  failed: Bill,
+  without_proposal: Bill,
 ) -> Bool {
   expiring = proposal.replaces.filter(replaced => replaced.expires)
   are_under_ceiling(area, proposal.district, expiring)
-    and differ_under_full_ceiling(area, today, failed)
+    and differ_under_full_ceiling(area, today, without_proposal)
 }
 
-fn are_under_ceiling(area: TaxArea, home: Str, ended: [Replaced]) -> Bool {
-  claim result == end_under_ceiling(area, home, ended)
+fn are_under_ceiling(area: TaxArea, district_name: Str, ended: [Replaced]) -> Bool {
+  claim result == end_under_ceiling(area, district_name, ended)
 
   names = Set.of(ended.map(replaced => replaced.levy))
   area.districts.all(district => {
-    district.name != home
+    district.name != district_name
       or district.levies.all(levy => levy.is_under_ceiling or not names.has(levy.name))
   })
 }
 
 // If the levies under a full ceiling all tax the same value, any others only divide the same total
 // another way. If their values differ, mills move from one value to another, and that's real.
-fn differ_under_full_ceiling(area: TaxArea, today: Bill, later: Bill) -> Bool {
+fn differ_under_full_ceiling(area: TaxArea, before: Bill, after: Bill) -> Bool {
   limit = area.rate_ceiling else return false
-  today.total != later.total
-    and today.requested_rate >= limit
-    and later.requested_rate >= limit
-    and shared_taxable(today) is some(taxable)
-    and shared_taxable(later) == taxable
+  before.total != after.total
+    and before.requested_rate >= limit
+    and after.requested_rate >= limit
+    and shared_taxable(before) is some(taxable)
+    and shared_taxable(after) == taxable
 }
 
 // Returns the taxable value of the levies under the ceiling, if they all have the same one.

@@ -15,46 +15,59 @@ proof fn new_levy_is_relieved(
 
 proof fn renewal_keeps_bill(
   today: Bill,
-  later: Bill,
+  with_proposal: Bill,
   property: Property,
-  carried: Property,
+  passed_property: Property,
   area: TaxArea,
-  passed: TaxArea,
-  home: Int,
+  passed_area: TaxArea,
+  district_at: Int,
   proposal: Proposal,
 ) {
-  require 0 <= home < area.districts.size, area.districts[home].name == proposal.district
+  require 0 <= district_at < area.districts.size,
+    area.districts[district_at].name == proposal.district
   require has_no_repeats(area.districts), fits_district(proposal, area.districts)
-  require proposal.replaces.size == 1, area.districts[home].levies.has(renewed_by(proposal))
-  require is_changed(passed, area, home, proposal.replaces, [proposal.levy])
-  require is_bill_for(today, property, area), is_bill_for(later, carried, passed)
-  require later.assessed == today.assessed
-  require are_after_passing(carried.exemptions, property.exemptions, proposal)
-  claim keeps_others(today, later, proposal)
-  claim later.total <= today.total
+  require proposal.replaces.size == 1, area.districts[district_at].levies.has(renewed_by(proposal))
+  require is_changed(passed_area, area, district_at, proposal.replaces, [proposal.levy])
+  require is_bill_for(today, property, area),
+    is_bill_for(with_proposal, passed_property, passed_area)
+  require with_proposal.assessed == today.assessed
+  require are_after_passing(passed_property.exemptions, property.exemptions, proposal)
+  claim keeps_others(today, with_proposal, proposal)
+  claim with_proposal.total <= today.total
 
-  levies = area.districts[home].levies
+  levies = area.districts[district_at].levies
   if levies.find(renewed_by(proposal)) is some(at) {
     only_one_ends(levies, at, proposal.replaces)
-    rates_change(area, passed, home, proposal.replaces, [proposal.levy])
-    prove later.requested_rate == today.requested_rate
-    proposal_spares_others(today, later, property, carried, area, area, passed, home, [], proposal)
+    rates_change(area, passed_area, district_at, proposal.replaces, [proposal.levy])
+    prove with_proposal.requested_rate == today.requested_rate
+    proposal_spares_others(
+      today,
+      with_proposal,
+      property,
+      passed_property,
+      area,
+      area,
+      passed_area,
+      district_at,
+      [],
+      proposal,
+    )
 
     was = basis_of(today, property, area)
-    now = basis_of(later, carried, passed)
+    now = basis_of(with_proposal, passed_property, passed_area)
     prove every i, district in area.districts {
-      later.districts[i].total <= today.districts[i].total
+      with_proposal.districts[i].total <= today.districts[i].total
     } by {
-      if i == home {
+      if i == district_at {
         lines_add_up(today.districts[i], district, was)
-        lines_add_up(later.districts[i], passed.districts[i], now)
+        lines_add_up(with_proposal.districts[i], passed_area.districts[i], now)
         renewed_taxes_fall(levies, at, was, now, proposal)
       } else {
         prove district.name != proposal.district
-        changed = passed.districts[i]
+        changed = passed_area.districts[i]
         district_is_spared(
           today.districts[i],
-          later.districts[i],
+          with_proposal.districts[i],
           district,
           changed,
           was,

@@ -6,45 +6,47 @@ internal proof fn proposal_spares_others(
   before: Bill,
   after: Bill,
   property: Property,
-  carried: Property,
+  passed_property: Property,
   area: TaxArea,
-  earlier: TaxArea,
-  passed: TaxArea,
-  home: Int,
+  earlier_area: TaxArea,
+  passed_area: TaxArea,
+  district_at: Int,
   ended: [Replaced],
   proposal: Proposal,
 ) {
-  require 0 <= home < area.districts.size, area.districts[home].name == proposal.district
+  require 0 <= district_at < area.districts.size,
+    area.districts[district_at].name == proposal.district
   require has_no_repeats(area.districts), fits_district(proposal, area.districts)
   require every replaced in ended { proposal.replaces.has(replaced) }
-  require is_changed(earlier, area, home, ended, [])
-  require is_changed(passed, area, home, proposal.replaces, [proposal.levy])
-  require is_bill_for(before, property, earlier), is_bill_for(after, carried, passed)
+  require is_changed(earlier_area, area, district_at, ended, [])
+  require is_changed(passed_area, area, district_at, proposal.replaces, [proposal.levy])
+  require is_bill_for(before, property, earlier_area),
+    is_bill_for(after, passed_property, passed_area)
   require after.assessed == before.assessed
-  require are_after_passing(carried.exemptions, property.exemptions, proposal)
+  require are_after_passing(passed_property.exemptions, property.exemptions, proposal)
   claim spares_others(before, after, proposal)
   claim if after.requested_rate >= before.requested_rate {
-    after.districts[home].lines.last() is some(line)
+    after.districts[district_at].lines.last() is some(line)
       and after.total.units - before.total.units <= line.tax.units
   }
 
-  ending_again(area.districts[home].levies, ended, proposal.replaces)
-  was = basis_of(before, property, earlier)
-  now = basis_of(after, carried, passed)
+  ending_again(area.districts[district_at].levies, ended, proposal.replaces)
+  was = basis_of(before, property, earlier_area)
+  now = basis_of(after, passed_property, passed_area)
   added = now.requested.units - was.requested.units
   own = tax_cents(proposal.district, proposal.levy, now)
   prove every i in 0..area.districts.size {
     spares_lines(before.districts[i], after.districts[i], proposal, added)
       and (added < 0
         or after.districts[i].total.units
-          <= before.districts[i].total.units + (if i == home { own } else { 0 }))
+          <= before.districts[i].total.units + (if i == district_at { own } else { 0 }))
   } by {
-    prove i == home or area.districts[i].name != proposal.district
+    prove i == district_at or area.districts[i].name != proposal.district
     district_is_spared(
       before.districts[i],
       after.districts[i],
-      earlier.districts[i],
-      passed.districts[i],
+      earlier_area.districts[i],
+      passed_area.districts[i],
       was,
       now,
       proposal,

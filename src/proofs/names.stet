@@ -4,34 +4,41 @@ part of names
 // Checking the names of the changed area is the same as checking those of the question.
 internal proof fn names_carry_over(
   area: TaxArea,
-  passed: TaxArea,
-  home: Int,
+  passed_area: TaxArea,
+  district_at: Int,
   exemptions: [Exemption],
   proposal: Proposal,
-  replaced: [Target],
+  replaced_targets: [Target],
 ) {
-  require 0 <= home < area.districts.size, area.districts[home].name == proposal.district
-  require is_changed(passed, area, home, proposal.replaces, [proposal.levy])
-  require can_replace(area.districts[home], proposal.replaces)
-  require are_replaced_targets(replaced, proposal)
-  claim are_valid(passed.districts, exemptions, replaced)
+  require 0 <= district_at < area.districts.size,
+    area.districts[district_at].name == proposal.district
+  require is_changed(passed_area, area, district_at, proposal.replaces, [proposal.levy])
+  require can_replace(area.districts[district_at], proposal.replaces)
+  require are_replaced_targets(replaced_targets, proposal)
+  claim are_valid(passed_area.districts, exemptions, replaced_targets)
     == has_valid_names(area.districts, exemptions, proposal)
 
-  repeats_carry_over(area, passed, home, proposal)
+  repeats_carry_over(area, passed_area, district_at, proposal)
   prove every target: Target {
-    (has_target(passed.districts, target) or replaced.has(target))
+    (has_target(passed_area.districts, target) or replaced_targets.has(target))
       == (has_target(area.districts, target) or target == target_of(proposal))
   }
 }
 
-proof fn repeats_carry_over(area: TaxArea, passed: TaxArea, home: Int, proposal: Proposal) {
-  require 0 <= home < area.districts.size, area.districts[home].name == proposal.district
-  require is_changed(passed, area, home, proposal.replaces, [proposal.levy])
-  require can_replace(area.districts[home], proposal.replaces)
-  claim has_no_repeats(passed.districts)
+proof fn repeats_carry_over(
+  area: TaxArea,
+  passed_area: TaxArea,
+  district_at: Int,
+  proposal: Proposal,
+) {
+  require 0 <= district_at < area.districts.size,
+    area.districts[district_at].name == proposal.district
+  require is_changed(passed_area, area, district_at, proposal.replaces, [proposal.levy])
+  require can_replace(area.districts[district_at], proposal.replaces)
+  claim has_no_repeats(passed_area.districts)
     == (has_no_repeats(area.districts) and fits_district(proposal, area.districts))
 
-  levies = area.districts[home].levies
+  levies = area.districts[district_at].levies
   distinct_levies_stay_so(levies, proposal.replaces)
 }
 

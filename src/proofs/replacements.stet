@@ -4,29 +4,30 @@ part of replacements
 internal proof fn rates_change(
   area: TaxArea,
   changed: TaxArea,
-  home: Int,
+  district_at: Int,
   ended: [Replaced],
   begun: [Levy],
 ) {
-  require 0 <= home < area.districts.size, is_changed(changed, area, home, ended, begun)
+  require 0 <= district_at < area.districts.size,
+    is_changed(changed, area, district_at, ended, begun)
   claim requested_units(changed.districts)
     == requested_units(area.districts)
-      - requested_by(area.districts[home].levies)
-      + requested_by(staying(area.districts[home].levies, ended))
+      - requested_by(area.districts[district_at].levies)
+      + requested_by(staying(area.districts[district_at].levies, ended))
       + requested_by(begun)
   claim all_rate_units(changed.districts)
     <= all_rate_units(area.districts) + begun.sum(levy => levy.rate.units)
 
-  one_district_changes(area.districts, changed.districts, home)
+  one_district_changes(area.districts, changed.districts, district_at)
 }
 
-proof fn one_district_changes(before: [District], after: [District], home: Int) {
-  require 0 <= home < before.size, before.size == after.size
-  require every i, district in before { i == home or after[i] == district }
-  claim requested_units(after) - requested_by(after[home].levies)
-    == requested_units(before) - requested_by(before[home].levies)
-  claim all_rate_units(after) - after[home].levies.sum(levy => levy.rate.units)
-    == all_rate_units(before) - before[home].levies.sum(levy => levy.rate.units)
+proof fn one_district_changes(before: [District], after: [District], district_at: Int) {
+  require 0 <= district_at < before.size, before.size == after.size
+  require every i, district in before { i == district_at or after[i] == district }
+  claim requested_units(after) - requested_by(after[district_at].levies)
+    == requested_units(before) - requested_by(before[district_at].levies)
+  claim all_rate_units(after) - after[district_at].levies.sum(levy => levy.rate.units)
+    == all_rate_units(before) - before[district_at].levies.sum(levy => levy.rate.units)
 }
 
 internal proof fn ending_again(levies: [Levy], first: [Replaced], all: [Replaced]) {
@@ -40,10 +41,10 @@ proof fn exemption_is_carried(
   carried: Exemption,
   exemption: Exemption,
   proposal: Proposal,
-  replaced: [Target],
+  replaced_targets: [Target],
 ) {
-  require are_replaced_targets(replaced, proposal)
-  require is_carried(carried, exemption, replaced, target_of(proposal))
+  require are_replaced_targets(replaced_targets, proposal)
+  require is_carried(carried, exemption, replaced_targets, target_of(proposal))
   claim is_after_passing(carried, exemption, proposal)
 }
 

@@ -2,65 +2,73 @@
 part of unrounded_bills
 
 proof fn full_ceiling_keeps_total(
-  today: Bill,
-  later: Bill,
+  before: Bill,
+  after: Bill,
   property: Property,
   carried: Property,
   area: TaxArea,
   changed: TaxArea,
-  home: Int,
+  district_at: Int,
   ended: [Replaced],
   begun: [Levy],
   taxable: Usd,
 ) {
-  require 0 <= home < area.districts.size, is_changed(changed, area, home, ended, begun)
-  require is_bill_for(today, property, area), is_bill_for(later, carried, changed)
-  require end_under_ceiling(area, area.districts[home].name, ended)
+  require 0 <= district_at < area.districts.size,
+    is_changed(changed, area, district_at, ended, begun)
+  require is_bill_for(before, property, area), is_bill_for(after, carried, changed)
+  require end_under_ceiling(area, area.districts[district_at].name, ended)
   require every levy in begun { levy.is_under_ceiling }
-  require share_full_ceiling(today, later, area.rate_ceiling, taxable)
+  require share_full_ceiling(before, after, area.rate_ceiling, taxable)
   require every i, district in area.districts {
     every levy in district.levies {
-      (i == home and is_among(levy.name, ended))
+      (i == district_at and is_among(levy.name, ended))
         or keeps_taxable(
           district.name,
           levy,
-          basis_of(today, property, area),
-          basis_of(later, carried, changed),
+          basis_of(before, property, area),
+          basis_of(after, carried, changed),
         )
     }
   }
 
-  claim are_equal_unrounded(today, later, area.rate_ceiling)
+  claim are_equal_unrounded(before, after, area.rate_ceiling)
 
-  was = basis_of(today, property, area)
-  now = basis_of(later, carried, changed)
-  prove every i in 0..today.districts.size {
-    full_taxes_outside(today.districts[i].lines) == full_taxes_outside(later.districts[i].lines)
+  was = basis_of(before, property, area)
+  now = basis_of(after, carried, changed)
+  prove every i in 0..before.districts.size {
+    full_taxes_outside(before.districts[i].lines) == full_taxes_outside(after.districts[i].lines)
   } by {
     district = area.districts[i]
 
     // On both bills, these taxes are sums over the levies, and no levy outside the ceiling changes.
-    outside_follows_levies(today.districts[i], district, was)
-    outside_follows_levies(later.districts[i], changed.districts[i], now)
-    if i == home {
+    outside_follows_levies(before.districts[i], district, was)
+    outside_follows_levies(after.districts[i], changed.districts[i], now)
+    if i == district_at {
       outside_levies_stay(district.name, district.levies, ended, begun, was, now)
     } else {
       outside_levies_stay(district.name, district.levies, [], [], was, now)
     }
   }
 
-  outside_is_unchanged(today.districts, later.districts)
-  districts_ask(today.districts, area.districts, was, taxable)
-  districts_ask(later.districts, changed.districts, now, taxable)
+  outside_is_unchanged(before.districts, after.districts)
+  districts_ask(before.districts, area.districts, was, taxable)
+  districts_ask(after.districts, changed.districts, now, taxable)
 }
 
-proof fn others_keep_taxable(area: TaxArea, home: Int, proposal: Proposal, was: Basis, now: Basis) {
-  require 0 <= home < area.districts.size, area.districts[home].name == proposal.district
+proof fn others_keep_taxable(
+  area: TaxArea,
+  district_at: Int,
+  proposal: Proposal,
+  was: Basis,
+  now: Basis,
+) {
+  require 0 <= district_at < area.districts.size,
+    area.districts[district_at].name == proposal.district
   require has_valid_names(area.districts, was.exemptions, proposal)
   require now.assessed == was.assessed, are_after_passing(now.exemptions, was.exemptions, proposal)
   claim every i, district in area.districts {
     every levy in district.levies {
-      (i == home and is_among(levy.name, proposal.replaces))
+      (i == district_at and is_among(levy.name, proposal.replaces))
         or keeps_taxable(district.name, levy, was, now)
     }
   } by {
