@@ -3,14 +3,16 @@
 part proofs/comparison_guarantees
 
 import ./areas { Levy, TaxArea }
-import ./bills { Basis, Bill, Property, basis_of, is_bill_for, is_improved, tax_cents }
-import ./comparisons { compare, district_is_spared, lines_add_up, proposal_spares_others }
+import ./bills { Basis, Bill, Billing, Property, is_improved, tax_cents }
+import ./comparisons {
+  compare, district_is_spared, is_passing, lines_add_up, proposal_spares_others,
+}
 import ./exemptions { Exemption, is_covered, relief_cents, taxable_cents }
-import ./names { are_distinct_levies, fits_district, has_new_name, has_no_repeats, has_valid_names }
+import ./names { are_distinct_levies, has_new_name, has_no_repeats, has_valid_names }
 import ./proposals { Proposal, Replaced, find_district }
 import ./replacements {
-  are_after_passing, area_if_fails, area_if_passes, covers_new_levy, is_changed, is_lost,
-  is_replaced, lost_names, property_if_passes, rates_change, staying, taxable_is_kept,
+  are_after_passing, area_if_fails, area_if_passes, covers_new_levy, is_lost, is_replaced,
+  lost_names, property_if_passes, rates_change, staying, taxable_is_kept,
 }
 import ./units { Amount }
 
@@ -107,13 +109,14 @@ pub proof fn renewal_costs_no_more(property: Property, area: TaxArea, proposal: 
       and comparison.replacement is some(replacement)
       and find_district(area, proposal) is some(district_at) {
     prove has_valid_names(area.districts, property.exemptions, proposal)
-    passed_property = property_if_passes(property, proposal)
-    passed_area = area_if_passes(area, district_at, proposal)
-    with_proposal = comparison.with_proposal
-    renewal_keeps_bill(
-      replacement.today, with_proposal, property, passed_property, area, passed_area, district_at,
-      proposal,
-    )
+    before = Billing { bill: replacement.today, property, area }
+    after = Billing {
+      bill: comparison.with_proposal,
+      property: property_if_passes(property, proposal),
+      area: area_if_passes(area, district_at, proposal),
+    }
+
+    renewal_keeps_bill(before, after, district_at, proposal)
   }
 }
 

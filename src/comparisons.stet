@@ -6,7 +6,7 @@ part proofs/comparisons
 import json { Json }
 import ./areas { District, Levy, TaxArea }
 import ./bills {
-  Basis, Bill, DistrictBill, Line, Property, all_rate_units, basis_of, is_bill_for,
+  Basis, Bill, Billing, DistrictBill, Line, Property, all_rate_units, is_bill_for,
   is_district_bill_for, is_too_large, tax_cents,
 }
 import ./names {
@@ -141,35 +141,22 @@ pub fn compare(property: Property, area: TaxArea, proposal: Proposal) -> Compari
   district_at = area.districts.find_where(district => district.name == proposal.district)
     else fail NameError.unknown_proposal_district(proposal.district)
   names.check_replaced(area.districts[district_at], proposal.replaces)
-  spec failed_area = area_if_fails(area, district_at, proposal)
   passed_area = area_if_passes(area, district_at, proposal)
-  replaced_targets = proposal.replaced_targets()
-  proof names_carry_over(
-    area, passed_area, district_at, property.exemptions, proposal, replaced_targets,
-  )
-  names.check(passed_area.districts, property.exemptions, replaced_targets)
-  prove every exemption in property.exemptions {
-    has_target(area.districts, exemption.covers[0]) or exemption.covers[0] == target_of(proposal)
-  }
+  proof names_carry_over(area, passed_area, district_at, property.exemptions, proposal)
+  names.check(passed_area.districts, property.exemptions, proposal.replaced_targets())
 
+  spec failed_area = area_if_fails(area, district_at, proposal)
   proof rates_change(area, failed_area, district_at, expiring_in(proposal), [])
   proof rates_change(area, passed_area, district_at, proposal.replaces, [proposal.levy])
   passed_property = property_if_passes(property, proposal)
   without_proposal = bill_if_fails(property, area, district_at, proposal)
   with_proposal = bills.calculate(passed_property, passed_area)
   proposed = with_proposal.districts[district_at].lines.last() else never
-  proof proposal_spares_others(
-    without_proposal,
-    with_proposal,
-    property,
-    passed_property,
-    area,
-    failed_area,
-    passed_area,
-    district_at,
-    expiring_in(proposal),
-    proposal,
-  )
+
+  spec before = Billing { bill: without_proposal, property, area: failed_area }
+  spec after = Billing { bill: with_proposal, property: passed_property, area: passed_area }
+  proof passing_follows_failing(area, before, after, district_at, proposal)
+  proof proposal_spares_others(before, after, district_at, proposal)
 
   Comparison {
     changes: changes_between(without_proposal, with_proposal),

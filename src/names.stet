@@ -5,7 +5,7 @@ part proofs/names
 import unicode { name_key }
 import ./areas { District, Levy, TaxArea }
 import ./exemptions { Exemption, Target }
-import ./proposals { Proposal, Replaced, are_replaced_targets, target_of }
+import ./proposals { Proposal, Replaced, target_of }
 import ./replacements { is_among, is_changed, staying }
 
 pub type NameError =

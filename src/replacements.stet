@@ -22,9 +22,9 @@ pub fn area_if_passes(area: TaxArea, district_at: Int, proposal: Proposal) -> Ta
   require 0 <= district_at < area.districts.size
   claim is_changed(result, area, district_at, proposal.replaces, [proposal.levy])
 
-  var passed = without_levies(area, district_at, proposal.replaces)
-  passed.districts[district_at].levies.push(proposal.levy)
-  passed
+  var passed_area = without_levies(area, district_at, proposal.replaces)
+  passed_area.districts[district_at].levies.push(proposal.levy)
+  passed_area
 }
 
 // Returns the area once these levies of the district at `district_at` have ended.

@@ -3,16 +3,15 @@ part proofs/unrounded_bills
 
 import ./areas { District, Levy, TaxArea }
 import ./bills {
-  Basis, Bill, DistrictBill, Line, Property, basis_of, is_bill_for, is_district_bill_for,
+  Basis, Bill, Billing, DistrictBill, Line, Property, is_bill_for, is_district_bill_for,
 }
 import ./ceiling { requested_by, requested_units }
-import ./comparisons { compare }
+import ./comparisons { compare, is_passing }
 import ./exemptions { taxable_cents }
-import ./names { has_valid_names }
 import ./proposals { Proposal, Replaced, find_district }
 import ./replacements {
-  are_after_passing, area_if_fails, area_if_passes, expiring_in, is_among, is_changed,
-  keeps_taxable, property_if_passes, staying, taxable_is_kept,
+  area_if_fails, area_if_passes, expiring_in, is_among, is_changed, is_replaced, keeps_taxable,
+  property_if_passes, staying, taxable_is_kept,
 }
 import ./units { Rate, Usd }
 
@@ -38,19 +37,17 @@ pub proof fn passing_keeps_total(
       and proposal.levy.is_under_ceiling
       and end_under_ceiling(area, proposal.district, proposal.replaces)
       and share_full_ceiling(today, comparison.with_proposal, area.rate_ceiling, taxable) {
-    with_proposal = comparison.with_proposal
-    passed_property = property_if_passes(property, proposal)
-    passed_area = area_if_passes(area, district_at, proposal)
-    was = basis_of(today, property, area)
-    now = basis_of(with_proposal, passed_property, passed_area)
-    others_keep_taxable(area, district_at, proposal, was, now)
+    before = Billing { bill: today, property, area }
+    after = Billing {
+      bill: comparison.with_proposal,
+      property: property_if_passes(property, proposal),
+      area: area_if_passes(area, district_at, proposal),
+    }
+
+    others_keep_taxable(before, after, district_at, proposal)
     full_ceiling_keeps_total(
-      today,
-      with_proposal,
-      property,
-      passed_property,
-      area,
-      passed_area,
+      before,
+      after,
       district_at,
       proposal.replaces,
       [proposal.levy],
@@ -78,21 +75,10 @@ pub proof fn failing_keeps_total(
       and find_district(area, proposal) is some(district_at)
       and end_under_ceiling(area, proposal.district, expiring_in(proposal))
       and share_full_ceiling(today, comparison.without_proposal, area.rate_ceiling, taxable) {
-    without_proposal = comparison.without_proposal
+    before = Billing { bill: today, property, area }
     failed_area = area_if_fails(area, district_at, proposal)
-    ended = expiring_in(proposal)
-    full_ceiling_keeps_total(
-      today,
-      without_proposal,
-      property,
-      property,
-      area,
-      failed_area,
-      district_at,
-      ended,
-      [],
-      taxable,
-    )
+    after = Billing { bill: comparison.without_proposal, property, area: failed_area }
+    full_ceiling_keeps_total(before, after, district_at, expiring_in(proposal), [], taxable)
   }
 }
 

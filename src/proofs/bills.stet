@@ -1,6 +1,12 @@
 // Lemmas that carry the ceiling's rule from levies to a bill's lines, and from rates to dollars.
 part of bills
 
+// A bill, with the property and the area that it's for.
+internal spec data Billing { bill: Bill, property: Property, area: TaxArea }
+  where is_bill_for(bill, property, area)
+
+internal spec fn Billing.basis(self) -> Basis { basis_of(@bill, @property, @area) }
+
 proof fn bill_keeps_ceiling(bill: Bill, property: Property, area: TaxArea) {
   require is_bill_for(bill, property, area)
   claim if area.rate_ceiling is some(limit) { keeps_ceiling(bill, limit) }

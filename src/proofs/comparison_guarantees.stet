@@ -13,61 +13,34 @@ proof fn new_levy_is_relieved(
     == new_taxable_cents(assessed, exemptions, proposal)
 }
 
-proof fn renewal_keeps_bill(
-  today: Bill,
-  with_proposal: Bill,
-  property: Property,
-  passed_property: Property,
-  area: TaxArea,
-  passed_area: TaxArea,
-  district_at: Int,
-  proposal: Proposal,
-) {
-  require 0 <= district_at < area.districts.size,
-    area.districts[district_at].name == proposal.district
-  require has_no_repeats(area.districts), fits_district(proposal, area.districts)
-  require proposal.replaces.size == 1, area.districts[district_at].levies.has(renewed_by(proposal))
-  require is_changed(passed_area, area, district_at, proposal.replaces, [proposal.levy])
-  require is_bill_for(today, property, area),
-    is_bill_for(with_proposal, passed_property, passed_area)
-  require with_proposal.assessed == today.assessed
-  require are_after_passing(passed_property.exemptions, property.exemptions, proposal)
-  claim keeps_others(today, with_proposal, proposal)
-  claim with_proposal.total <= today.total
+proof fn renewal_keeps_bill(before: Billing, after: Billing, district_at: Int, proposal: Proposal) {
+  require is_passing(before, after, district_at, proposal), has_no_repeats(before.area.districts)
+  require proposal.replaces.size == 1
+  require before.area.districts[district_at].levies.has(renewed_by(proposal))
+  claim keeps_others(before.bill, after.bill, proposal)
+  claim after.bill.total <= before.bill.total
 
-  levies = area.districts[district_at].levies
+  levies = before.area.districts[district_at].levies
   if levies.find(renewed_by(proposal)) is some(at) {
     only_one_ends(levies, at, proposal.replaces)
-    rates_change(area, passed_area, district_at, proposal.replaces, [proposal.levy])
-    prove with_proposal.requested_rate == today.requested_rate
-    proposal_spares_others(
-      today,
-      with_proposal,
-      property,
-      passed_property,
-      area,
-      area,
-      passed_area,
-      district_at,
-      [],
-      proposal,
-    )
+    rates_change(before.area, after.area, district_at, proposal.replaces, [proposal.levy])
+    prove after.bill.requested_rate == before.bill.requested_rate
+    proposal_spares_others(before, after, district_at, proposal)
 
-    was = basis_of(today, property, area)
-    now = basis_of(with_proposal, passed_property, passed_area)
-    prove every i, district in area.districts {
-      with_proposal.districts[i].total <= today.districts[i].total
+    was = before.basis()
+    now = after.basis()
+    prove every i, district in before.area.districts {
+      after.bill.districts[i].total <= before.bill.districts[i].total
     } by {
+      changed = after.area.districts[i]
       if i == district_at {
-        lines_add_up(today.districts[i], district, was)
-        lines_add_up(with_proposal.districts[i], passed_area.districts[i], now)
+        lines_add_up(before.bill.districts[i], district, was)
+        lines_add_up(after.bill.districts[i], changed, now)
         renewed_taxes_fall(levies, at, was, now, proposal)
       } else {
-        prove district.name != proposal.district
-        changed = passed_area.districts[i]
         district_is_spared(
-          today.districts[i],
-          with_proposal.districts[i],
+          before.bill.districts[i],
+          after.bill.districts[i],
           district,
           changed,
           was,

@@ -1,54 +1,79 @@
 // Lemmas on what passing a proposal does to the taxes of the levies that stay.
 part of comparisons
 
-// `before` is the bill once only some of the replaced levies have `ended`.
-internal proof fn proposal_spares_others(
-  before: Bill,
-  after: Bill,
-  property: Property,
-  passed_property: Property,
-  area: TaxArea,
-  earlier_area: TaxArea,
-  passed_area: TaxArea,
+// `after` is what `before` becomes if the proposal passes. `before` may be today's bill, or the one
+// if it fails.
+internal spec fn is_passing(
+  before: Billing,
+  after: Billing,
   district_at: Int,
-  ended: [Replaced],
+  proposal: Proposal,
+) -> Bool {
+  districts = before.area.districts
+  0 <= district_at < districts.size
+    and every i, district in districts {
+      (district.name == proposal.district) == (i == district_at)
+    }
+    and has_new_name(proposal, districts[district_at].levies)
+    and is_changed(after.area, before.area, district_at, proposal.replaces, [proposal.levy])
+    and after.bill.assessed == before.bill.assessed
+    and are_after_passing(after.property.exemptions, before.property.exemptions, proposal)
+}
+
+// Failing ends only some of the levies that passing does, so it can be a step on the way.
+proof fn passing_follows_failing(
+  area: TaxArea,
+  before: Billing,
+  after: Billing,
+  district_at: Int,
   proposal: Proposal,
 ) {
-  require 0 <= district_at < area.districts.size,
-    area.districts[district_at].name == proposal.district
+  require 0 <= district_at < area.districts.size
+  require area.districts[district_at].name == proposal.district
   require has_no_repeats(area.districts), fits_district(proposal, area.districts)
-  require every replaced in ended { proposal.replaces.has(replaced) }
-  require is_changed(earlier_area, area, district_at, ended, [])
-  require is_changed(passed_area, area, district_at, proposal.replaces, [proposal.levy])
-  require is_bill_for(before, property, earlier_area),
-    is_bill_for(after, passed_property, passed_area)
-  require after.assessed == before.assessed
-  require are_after_passing(passed_property.exemptions, property.exemptions, proposal)
-  claim spares_others(before, after, proposal)
-  claim if after.requested_rate >= before.requested_rate {
-    after.districts[district_at].lines.last() is some(line)
-      and after.total.units - before.total.units <= line.tax.units
+  require is_changed(before.area, area, district_at, expiring_in(proposal), [])
+  require is_changed(after.area, area, district_at, proposal.replaces, [proposal.levy])
+  require after.bill.assessed == before.bill.assessed
+  require are_after_passing(after.property.exemptions, before.property.exemptions, proposal)
+  claim is_passing(before, after, district_at, proposal)
+  claim if every replaced in proposal.replaces { replaced.expires } {
+    after.bill.requested_rate.units
+      == before.bill.requested_rate.units + added_request(proposal.levy)
   }
 
-  ending_again(area.districts[district_at].levies, ended, proposal.replaces)
-  was = basis_of(before, property, earlier_area)
-  now = basis_of(after, passed_property, passed_area)
-  added = now.requested.units - was.requested.units
-  own = tax_cents(proposal.district, proposal.levy, now)
-  prove every i in 0..area.districts.size {
-    spares_lines(before.districts[i], after.districts[i], proposal, added)
+  rates_change(area, before.area, district_at, expiring_in(proposal), [])
+  rates_change(area, after.area, district_at, proposal.replaces, [proposal.levy])
+  ending_again(area.districts[district_at].levies, expiring_in(proposal), proposal.replaces)
+}
+
+internal proof fn proposal_spares_others(
+  before: Billing,
+  after: Billing,
+  district_at: Int,
+  proposal: Proposal,
+) {
+  require is_passing(before, after, district_at, proposal)
+  claim spares_others(before.bill, after.bill, proposal)
+  claim if after.bill.requested_rate >= before.bill.requested_rate {
+    after.bill.districts[district_at].lines.last() is some(line)
+      and after.bill.total.units - before.bill.total.units <= line.tax.units
+  }
+
+  added = after.bill.requested_rate.units - before.bill.requested_rate.units
+  own = tax_cents(proposal.district, proposal.levy, after.basis())
+  prove every i in 0..before.area.districts.size {
+    spares_lines(before.bill.districts[i], after.bill.districts[i], proposal, added)
       and (added < 0
-        or after.districts[i].total.units
-          <= before.districts[i].total.units + (if i == district_at { own } else { 0 }))
+        or after.bill.districts[i].total.units
+          <= before.bill.districts[i].total.units + (if i == district_at { own } else { 0 }))
   } by {
-    prove i == district_at or area.districts[i].name != proposal.district
     district_is_spared(
-      before.districts[i],
-      after.districts[i],
-      earlier_area.districts[i],
-      passed_area.districts[i],
-      was,
-      now,
+      before.bill.districts[i],
+      after.bill.districts[i],
+      before.area.districts[i],
+      after.area.districts[i],
+      before.basis(),
+      after.basis(),
       proposal,
     )
   }

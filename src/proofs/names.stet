@@ -8,15 +8,21 @@ internal proof fn names_carry_over(
   district_at: Int,
   exemptions: [Exemption],
   proposal: Proposal,
-  replaced_targets: [Target],
 ) {
-  require 0 <= district_at < area.districts.size,
-    area.districts[district_at].name == proposal.district
+  spec replaced_targets = proposal.replaced_targets()
+
+  require 0 <= district_at < area.districts.size
+  require area.districts[district_at].name == proposal.district
   require is_changed(passed_area, area, district_at, proposal.replaces, [proposal.levy])
   require can_replace(area.districts[district_at], proposal.replaces)
-  require are_replaced_targets(replaced_targets, proposal)
+
   claim are_valid(passed_area.districts, exemptions, replaced_targets)
     == has_valid_names(area.districts, exemptions, proposal)
+  claim if has_valid_names(area.districts, exemptions, proposal) {
+    every exemption in exemptions {
+      has_target(area.districts, exemption.covers[0]) or exemption.covers[0] == target_of(proposal)
+    }
+  }
 
   repeats_carry_over(area, passed_area, district_at, proposal)
   prove every target: Target {

@@ -2,47 +2,32 @@
 part of unrounded_bills
 
 proof fn full_ceiling_keeps_total(
-  before: Bill,
-  after: Bill,
-  property: Property,
-  carried: Property,
-  area: TaxArea,
-  changed: TaxArea,
+  before: Billing,
+  after: Billing,
   district_at: Int,
   ended: [Replaced],
   begun: [Levy],
   taxable: Usd,
 ) {
-  require 0 <= district_at < area.districts.size,
-    is_changed(changed, area, district_at, ended, begun)
-  require is_bill_for(before, property, area), is_bill_for(after, carried, changed)
-  require end_under_ceiling(area, area.districts[district_at].name, ended)
+  require 0 <= district_at < before.area.districts.size
+  require is_changed(after.area, before.area, district_at, ended, begun)
+  require end_under_ceiling(before.area, before.area.districts[district_at].name, ended)
   require every levy in begun { levy.is_under_ceiling }
-  require share_full_ceiling(before, after, area.rate_ceiling, taxable)
-  require every i, district in area.districts {
-    every levy in district.levies {
-      (i == district_at and is_among(levy.name, ended))
-        or keeps_taxable(
-          district.name,
-          levy,
-          basis_of(before, property, area),
-          basis_of(after, carried, changed),
-        )
-    }
-  }
+  require share_full_ceiling(before.bill, after.bill, before.area.rate_ceiling, taxable)
+  require staying_keep_taxable(before, after, district_at, ended)
+  claim are_equal_unrounded(before.bill, after.bill, before.area.rate_ceiling)
 
-  claim are_equal_unrounded(before, after, area.rate_ceiling)
-
-  was = basis_of(before, property, area)
-  now = basis_of(after, carried, changed)
-  prove every i in 0..before.districts.size {
-    full_taxes_outside(before.districts[i].lines) == full_taxes_outside(after.districts[i].lines)
+  was = before.basis()
+  now = after.basis()
+  prove every i in 0..before.bill.districts.size {
+    full_taxes_outside(before.bill.districts[i].lines)
+      == full_taxes_outside(after.bill.districts[i].lines)
   } by {
-    district = area.districts[i]
+    district = before.area.districts[i]
 
     // On both bills, these taxes are sums over the levies, and no levy outside the ceiling changes.
-    outside_follows_levies(before.districts[i], district, was)
-    outside_follows_levies(after.districts[i], changed.districts[i], now)
+    outside_follows_levies(before.bill.districts[i], district, was)
+    outside_follows_levies(after.bill.districts[i], after.area.districts[i], now)
     if i == district_at {
       outside_levies_stay(district.name, district.levies, ended, begun, was, now)
     } else {
@@ -50,29 +35,42 @@ proof fn full_ceiling_keeps_total(
     }
   }
 
-  outside_is_unchanged(before.districts, after.districts)
-  districts_ask(before.districts, area.districts, was, taxable)
-  districts_ask(after.districts, changed.districts, now, taxable)
+  outside_is_unchanged(before.bill.districts, after.bill.districts)
+  districts_ask(before.bill.districts, before.area.districts, was, taxable)
+  districts_ask(after.bill.districts, after.area.districts, now, taxable)
+}
+
+// Each levy that hasn't ended has the same taxable value on both bills.
+spec fn staying_keep_taxable(
+  before: Billing,
+  after: Billing,
+  district_at: Int,
+  ended: [Replaced],
+) -> Bool {
+  every i, district in before.area.districts {
+    every levy in district.levies {
+      (i == district_at and is_among(levy.name, ended))
+        or keeps_taxable(district.name, levy, before.basis(), after.basis())
+    }
+  }
 }
 
 proof fn others_keep_taxable(
-  area: TaxArea,
+  before: Billing,
+  after: Billing,
   district_at: Int,
   proposal: Proposal,
-  was: Basis,
-  now: Basis,
 ) {
-  require 0 <= district_at < area.districts.size,
-    area.districts[district_at].name == proposal.district
-  require has_valid_names(area.districts, was.exemptions, proposal)
-  require now.assessed == was.assessed, are_after_passing(now.exemptions, was.exemptions, proposal)
-  claim every i, district in area.districts {
+  require is_passing(before, after, district_at, proposal)
+  claim staying_keep_taxable(before, after, district_at, proposal.replaces)
+
+  prove every district in before.area.districts {
     every levy in district.levies {
-      (i == district_at and is_among(levy.name, proposal.replaces))
-        or keeps_taxable(district.name, levy, was, now)
+      is_replaced(district.name, levy.name, proposal)
+        or keeps_taxable(district.name, levy, before.basis(), after.basis())
     }
   } by {
-    taxable_is_kept(was, now, proposal, district.name, levy.name)
+    taxable_is_kept(before.basis(), after.basis(), proposal, district.name, levy.name)
   }
 }
 
