@@ -78,8 +78,11 @@ pub fn calculate(property: Property, area: TaxArea) -> Bill fails NameError | To
   bills.calculate(property, area)
 }
 
-// Returns what the property's improvements add to its assessment. That's less than their value if
-// they'd take it past the market value, and 0 where no cap holds it down.
+// Returns what the property's improvements add to its assessment, at the same market value. That's
+// less than their value if they'd take it past the market value, and 0 where no cap holds it down.
+//
+// If the work raised the market value too, it may have added more than this. So this isn't the
+// figure in the command's report, which is the improvements' whole value.
 pub fn assessed_improvements(property: Property, area: TaxArea) -> Amount {
   claim same as bills.assessed_improvements
 

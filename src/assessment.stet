@@ -52,6 +52,7 @@ pub fn capped_value(market_value: Amount, last_assessment: Amount?, cap: Growth?
   last + min(market_value - last, Usd.units(allowance))
 }
 
+// 1_000_000 is 100% in a Percent's units. units.stet says why this doesn't use the code's constant.
 pub spec fn is_within_cap(cents: Int, last: Amount, cap: Growth) -> Bool {
   cents * 1_000_000 <= last.units * (1_000_000 + cap.units)
 }

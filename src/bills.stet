@@ -1,4 +1,7 @@
 // Builds one tax bill.
+//
+// In the claims and lemmas, 1_000_000_000 is 1,000 mills in a Rate's units, which is a tax of 100%.
+// units.stet says why they don't use the code's constant.
 part proofs/bills
 
 import json { Json }
@@ -8,7 +11,7 @@ import ./ceiling {
   billed_rate, billed_units, granted_to, granted_units, rates_fit, requested_rate, requested_units,
 }
 import ./exemptions { Exemption, is_covered, taxable_cents, taxable_value }
-import ./units { Amount, Mills, Rate, TooLarge, Usd }
+import ./units { Amount, Mills, Rate, TooLarge, Usd, whole_in_rate_units }
 
 pub data Property is Json {
   market_value: Amount,
@@ -41,9 +44,6 @@ pub data Line {
 
 // What all the lines of a bill are worked out from.
 internal data Basis { assessed: Amount, exemptions: [Exemption], requested: Rate, ceiling: Rate? }
-
-// A rate of this many units would take the whole taxable value.
-const whole_in_rate_units = 1_000_000_000
 
 // The caller checks the names first.
 pub fn calculate(property: Property, area: TaxArea) -> Bill {
@@ -144,7 +144,8 @@ pub proof fn improvements_are_billed_fairly(plain: Property, improved: Property,
   }
 }
 
-// Returns how much of the assessment is for improvements.
+// Returns how much lower the assessment would be with no improvements, at the same market value.
+// The report doesn't show this figure, which can be too low if the work raised that value too.
 pub fn assessed_improvements(property: Property, area: TaxArea) -> Amount {
   assess(property, area)
     - capped_value(property.market_value, property.last_assessment, area.assessment_cap)

@@ -32,9 +32,9 @@ pub data Comparison is Json {
 
 // How each outcome compares with what the owner pays now.
 pub data Replacement {
-  today: Bill,     // with the levies as they're listed
-  if_passes: Usd,  // that bill's total, less today's
-  if_fails: Usd,
+  today: Bill,                  // with the levies as they're listed
+  if_passes: Usd,               // the total with the proposal, less today's total
+  if_fails: Usd,                // the total without the proposal, less today's total
   lost_exemptions: List<Text>,  // their names, in the order given
 }
 
@@ -133,6 +133,7 @@ pub fn compare(property: Property, area: TaxArea, proposal: Proposal) -> Compari
   }
 
   // Every real question is answered: it would take a tax of over 100% for a bill to be too large.
+  // That's 1,000 mills, or 1_000_000_000 of a Rate's units.
   claim if has_valid_names(area.districts, property.exemptions, proposal)
       and all_rate_units(area.districts) + proposal.levy.rate.units <= 1_000_000_000 {
     succeeds

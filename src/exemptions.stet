@@ -78,6 +78,8 @@ pub spec fn is_covered(exemption: Exemption, district: Str, levy: Str?) -> Bool 
   }
 }
 
+// 1_000_000 is 100% in a Percent's units, and adding 999_999 first makes the division round up.
+// units.stet says why this doesn't use the code's constant.
 pub spec fn relief_cents(relief: Relief, assessed: Amount) -> Int {
   match relief {
     :dollars(amount) => amount.units

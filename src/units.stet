@@ -18,8 +18,10 @@ pub type Growth = Percent where it >= 0
 // A part of a whole.
 pub type Share = Percent where 0 <= it <= 100
 
-// 100%, in a Percent's units.
-pub const whole_in_percent_units = 1_000_000
+// Only the code uses these two. Claims and spec functions write the numbers out, so that a wrong
+// constant breaks a proof. If they shared it, they would be wrong in the same way and still hold.
+pub const whole_in_percent_units = 1_000_000   // 100%
+pub const whole_in_rate_units = 1_000_000_000  // 1,000 mills, which takes the whole taxable value
 
 // The other claims count in these types' smallest units. Without this one they would all still hold
 // if a type gained a decimal place, though the bills would be wrong.

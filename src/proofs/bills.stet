@@ -5,6 +5,7 @@ part of bills
 internal spec data Billing { bill: Bill, property: Property, area: TaxArea }
   where is_bill_for(bill, property, area)
 
+// A lemma about two bills calls them `before` and `after`, and calls their bases `was` and `now`.
 internal spec fn Billing.basis(self) -> Basis { basis_of(@bill, @property, @area) }
 
 proof fn bill_keeps_ceiling(bill: Bill, property: Property, area: TaxArea) {
