@@ -43,6 +43,11 @@ test "a blank name is accepted, and an invisible character makes a name differen
   check(["", "Fire", "Fire\u{200b}"].map(name => District { name, levies: [] }), [])
 }
 
+test "names that only look alike aren't repeats" {
+  names = ["A's", "A’s", "A-B", "A–B", "A B", "A  B", "A\u{a0}B", "Işık", "IŞIK"]
+  check(names.map(name => District { name, levies: [] }), [])
+}
+
 test "an exemption has to name a district, or one of that district's levies" {
   expect check(town().districts, [
     covering(Target { district: "county" }),
